@@ -1,0 +1,20 @@
+# Notes
+
+## Open questions about the spec
+- **Is a boundary a place, or a thing that spans are attached to?** Here it's a place: all the spans
+  that start or end at a position share it, even on unrelated tiers.
+- **May a parent tier overlap itself?** Here it may. A child belongs to every parent span that
+  contains it, and a dividing tier has a boundary at each edge of each parent span.
+- **What divides a parent that nobody has divided yet?** Here a blank span does, so that the rule
+  holds from the moment that the tier is declared or the parent is added.
+- **Can the tokens change?** The spec lists no such edit, so here they can't.
+
+## Rules that must always hold
+1. Two spans never overlap on a tier that I said may not overlap itself.
+2. Every span of a child tier lies within one span of its parent tier.
+3. A tier that divides its parent covers each parent span exactly, with no gaps or overlaps.
+4. A refused edit changes nothing, and names the span in the way. An edit isn't refused over a rule
+   that it would keep.
+5. Moving a boundary moves it for every span that uses it, on every tier, and moves nothing else.
+6. Splitting a span also splits each of its children, and theirs, that straddles the cut.
+7. A query returns all the spans that match, and no others.
