@@ -1,0 +1,50 @@
+// What a user is told: spans with their tiers' names and their labels, and why an edit was refused.
+
+import ./layout { Layout }
+import ./rules { Violation }
+import ./span_set { SpanId }
+
+// A copy of a span, which later edits don't change. It covers the tokens from `start` up to but not
+// including `end`.
+pub data Span { id: SpanId, tier: Text, start: Int, end: Int, label: Text }
+
+pub Span is Shown {
+  fn text(self) -> Text { "{@tier} \"{@label}\" at {@start}..{@end}" }
+}
+
+// Why a span is in the way of an edit.
+pub type Obstacle =
+  | overlap  // Another span of its tier would overlap it.
+
+pub type Refusal =
+  | blocked(Obstacle, Span)  // The span is in the way, and is shown as it still is.
+  | bad_range(start: Int, end: Int)
+  | unknown_span(SpanId)
+  | unknown_tier(Text)
+  | tier_exists(Text)
+
+pub Refusal is Shown {
+  fn text(self) -> Text {
+    match self {
+      :blocked(:overlap, span) => "{span} is in the way: it would be overlapped"
+      :bad_range(start, end) => "{start}..{end} isn't a range of one or more of the tokens"
+      :unknown_span(id) => "there's no span with the id {Int(id)}"
+      :unknown_tier(name) => "there's no tier named \"{name}\""
+      :tier_exists(name) => "there's already a tier named \"{name}\""
+    }
+  }
+}
+
+pub fn describe(layout: Layout, id: SpanId) -> Span {
+  span = layout.spans.by_id.get(id) else panic("only a span that exists is described")
+  extent = span.extent
+  tier = layout.tiers[extent.tier].name
+  Span { id, tier, start: extent.start, end: extent.end, label: span.label }
+}
+
+// Picks the span to blame for a violation, among those that were there before the edit.
+pub fn explain(layout: Layout, violation: Violation) -> Refusal {
+  match violation {
+    :overlap(_, other) => :blocked(:overlap, describe(layout, other.id))
+  }
+}
