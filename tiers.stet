@@ -8,6 +8,7 @@ pub module
 
 import ./core/change { Change }
 import ./core/layout { Layout }
+import ./core/queries
 import ./core/report
 import ./core/span_set { Extent, Labeled }
 import ./core/tier { Tier }
@@ -71,6 +72,37 @@ pub fn Sequence.tokens_of(self, id: SpanId) -> [Token] fails Refusal {
 // Returns all of a tier's spans. Like every query, it orders them by start, then end, then age.
 pub fn Sequence.spans(self, tier_name: Str) -> List<Span> fails Refusal {
   @describe_all(@layout.spans.overlapping(@find_tier(tier_name), 0, @tokens.size))
+}
+
+// Returns the tier's spans that cover any of the tokens from `start` up to `end`.
+pub fn Sequence.spans_in(self, tier_name: Str, start: Int, end: Int) -> List<Span> fails Refusal {
+  index = @find_tier(tier_name)
+  @check_range(start, end)
+  @describe_all(@layout.spans.overlapping(index, start, end))
+}
+
+// Returns the tier's spans that cover all of a span's tokens. In this query and the next three, the
+// span can be on any tier, and is never in its own result.
+pub fn Sequence.containing(self, tier_name: Str, id: SpanId) -> List<Span> fails Refusal {
+  @describe_all(queries.containing(@layout.spans, @find_tier(tier_name), @find_span(id).extent))
+}
+
+// Returns the tier's spans that cover only tokens of a span.
+pub fn Sequence.inside(self, tier_name: Str, id: SpanId) -> List<Span> fails Refusal {
+  @describe_all(queries.inside(@layout.spans, @find_tier(tier_name), @find_span(id).extent))
+}
+
+// Returns the tier's spans that share a token with a span.
+pub fn Sequence.overlapping(self, tier_name: Str, id: SpanId) -> List<Span> fails Refusal {
+  @describe_all(queries.overlapping(@layout.spans, @find_tier(tier_name), @find_span(id).extent))
+}
+
+// Returns the tier's spans that start at or after a span's end, or just the first `limit` of them.
+pub fn Sequence.following(self, tier_name: Str, id: SpanId, limit: Size? = none) -> List<Span>
+    fails Refusal {
+  index = @find_tier(tier_name)
+  end = @find_span(id).extent.end
+  @describe_all(@layout.spans.starting_from(index, end, limit else @layout.spans.by_id.size))
 }
 
 fn Sequence.find_tier(self, name: Str) -> Size fails Refusal {

@@ -83,3 +83,20 @@ pub fn SpanSet.overlapping(self, tier: Size, start: Size, end: Size) -> List<Ext
 
   found
 }
+
+// Returns the tier's first `limit` spans that start at or after a position, in reading order.
+pub fn SpanSet.starting_from(self, tier: Size, position: Size, limit: Size) -> List<Extent> {
+  var found = List<Extent>()
+  for band in @bands {
+    if band.tier != tier { continue }
+    later = @index.iter().at_least(band.key_at(position)).less_than(band.key_at(Int.max_value()))
+    for taken, entry in later {
+      if taken == limit { break }
+      found.push(extent_of(entry.key))
+    }
+  }
+
+  sort_extents(edit found)
+  found.truncate(limit)
+  found
+}
