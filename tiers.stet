@@ -7,6 +7,7 @@
 pub module
 
 import ./core/change { Change }
+import ./core/edits
 import ./core/layout { Layout }
 import ./core/queries
 import ./core/report
@@ -26,10 +27,11 @@ pub fn Sequence.new(take tokens: List<Token>) -> Sequence<Token> {
   Sequence { tokens, layout: Layout.new() }
 }
 
-// Adds a tier.
+// Adds a tier. Its parent, if it has one, has to be declared first.
 pub fn Sequence.declare(edit self, name: Str, take rule: Rule) fails Refusal {
   if @layout.tiers.any(it => it.name == name) { fail :tier_exists(name) }
-  @layout.declare(Tier { name, rule })
+  parent: Size? = if rule.parent() is some(parent_name) { @find_tier(parent_name) } else { none }
+  @layout.declare(Tier { name, rule, parent })
 }
 
 // Returns each tier's name and rule, in the order that they were declared.
@@ -52,9 +54,17 @@ pub fn Sequence.relabel(edit self, id: SpanId, label: Str) fails Refusal {
   @commit(change)
 }
 
+// Removes a span, unless that would leave a child with no parent.
 pub fn Sequence.remove(edit self, id: SpanId) fails Refusal {
   var change = @layout.new_change()
   change.remove(@find_span(id).extent.id)
+  @commit(change)
+}
+
+// Removes a span, and with it every span on the tiers below that would be left with no parent.
+pub fn Sequence.remove_with_children(edit self, id: SpanId) fails Refusal {
+  var change = @layout.new_change()
+  edits.remove_with_children(@layout, @find_span(id).extent, edit change)
   @commit(change)
 }
 

@@ -1,8 +1,9 @@
 // What a user is told: spans with their tiers' names and their labels, and why an edit was refused.
 
 import ./layout { Layout }
+import ./queries
 import ./rules { Violation }
-import ./span_set { SpanId }
+import ./span_set { Extent, SpanId }
 
 // A copy of a span, which later edits don't change. It covers the tokens from `start` up to but not
 // including `end`.
@@ -15,9 +16,12 @@ pub Span is Shown {
 // Why a span is in the way of an edit.
 pub type Obstacle =
   | overlap  // Another span of its tier would overlap it.
+  | parent   // A child would stick out of it.
+  | child    // It would no longer lie within a parent.
 
 pub type Refusal =
   | blocked(Obstacle, Span)  // The span is in the way, and is shown as it still is.
+  | no_parent(tier: Text)    // The new span doesn't even overlap a span of this, its parent tier.
   | bad_range(start: Int, end: Int)
   | unknown_span(SpanId)
   | unknown_tier(Text)
@@ -27,6 +31,9 @@ pub Refusal is Shown {
   fn text(self) -> Text {
     match self {
       :blocked(:overlap, span) => "{span} is in the way: it would be overlapped"
+      :blocked(:parent, span) => "{span} is in the way: a child would stick out of it"
+      :blocked(:child, span) => "{span} is in the way: it would no longer lie within a parent"
+      :no_parent(name) => "there's no span of \"{name}\" there to be the parent"
       :bad_range(start, end) => "{start}..{end} isn't a range of one or more of the tokens"
       :unknown_span(id) => "there's no span with the id {Int(id)}"
       :unknown_tier(name) => "there's no tier named \"{name}\""
@@ -46,5 +53,23 @@ pub fn describe(layout: Layout, id: SpanId) -> Span {
 pub fn explain(layout: Layout, violation: Violation) -> Refusal {
   match violation {
     :overlap(_, other) => :blocked(:overlap, describe(layout, other.id))
+    :orphan(child) => explain_orphan(layout, child)
+  }
+}
+
+fn explain_orphan(layout: Layout, child: Extent) -> Refusal {
+  former = layout.spans.by_id.get(child.id)?.extent
+  if former == child { return :blocked(:child, describe(layout, child.id)) }
+
+  // The child is what changed, so blame the parent that it had, or else one that it runs into.
+  parent_tier = layout.tiers[child.tier].parent else panic("only a child tier has orphans")
+  parents = match former {
+    some(extent) => queries.containing(layout.spans, parent_tier, extent)
+    none => queries.overlapping(layout.spans, parent_tier, child)
+  }
+
+  match parents.min_by(it => it.start) {
+    some(parent) => :blocked(:parent, describe(layout, parent.id))
+    none => :no_parent(layout.tiers[parent_tier].name)
   }
 }

@@ -1,13 +1,34 @@
 // What a user declares about a tier.
 
-// How a tier's spans may lie.
+// How a tier's spans may lie. Each Text is the name of the parent tier.
 pub type Rule =
-  | overlapping  // Anywhere.
-  | disjoint     // Anywhere, as long as no two overlap.
+  | overlapping               // Anywhere.
+  | disjoint                  // Anywhere, as long as no two overlap.
+  | within(Text)              // Each within one parent span, and no two overlapping.
+  | overlapping_within(Text)  // Each within one parent span.
 
 pub table Rule.may_overlap(self) -> Bool {
-  :overlapping => true
-  :disjoint    => false
+  :overlapping or :overlapping_within(_) => true
+  :disjoint or :within(_)                => false
 }
 
-pub data Tier { name: Text, rule: Rule }
+pub fn Rule.parent(self) -> Str? {
+  match self {
+    :overlapping | :disjoint => none
+    :within(name) | :overlapping_within(name) => name
+  }
+}
+
+// `parent` is the index of the tier that the rule names, which was declared earlier.
+pub data Tier { name: Text, rule: Rule, parent: Size? }
+
+// Returns the tiers under `top`, each with its parent's index. A parent comes before its children.
+pub fn descendants(tiers: [Tier], top: Size) -> List<(Size, Size)> {
+  var found = List<(Size, Size)>()
+  for index, tier in tiers {
+    parent = tier.parent else continue
+    if parent == top or found.any(it => it.0 == parent) { found.push((index, parent)) }
+  }
+
+  found
+}
