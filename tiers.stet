@@ -27,23 +27,32 @@ pub fn Sequence.new(take tokens: List<Token>) -> Sequence<Token> {
   Sequence { tokens, layout: Layout.new() }
 }
 
-// Adds a tier. Its parent, if it has one, has to be declared first.
+// Adds a tier. Its parent, if it has one, has to be declared first. A dividing tier starts out with
+// blank spans that cover the parent tier.
 pub fn Sequence.declare(edit self, name: Str, take rule: Rule) fails Refusal {
   if @layout.tiers.any(it => it.name == name) { fail :tier_exists(name) }
   parent: Size? = if rule.parent() is some(parent_name) { @find_tier(parent_name) } else { none }
-  @layout.declare(Tier { name, rule, parent })
+  var change = @layout.new_change()
+  if rule.is_dividing() and parent is some(index) {
+    edits.fill_new_tier(@layout, index, edit change)
+  }
+
+  if @layout.declare(Tier { name, rule, parent }, change) is not none {
+    panic("a new tier's blank spans obey its rule")
+  }
 }
 
 // Returns each tier's name and rule, in the order that they were declared.
 pub fn Sequence.tiers(self) -> List<(Text, Rule)> { @layout.tiers.map(it => (it.name, it.rule)) }
 
-// Adds a span, and returns its id.
+// Adds a span, and returns its id. On a dividing tier, it takes the place of what's blank there.
+// The tiers that divide it get blank spans wherever they have none.
 pub fn Sequence.add(edit self, tier_name: Str, start: Int, end: Int, label: Str) -> SpanId
     fails Refusal {
   index = @find_tier(tier_name)
   @check_range(start, end)
   var change = @layout.new_change()
-  id = change.create(index, start, end, label)
+  id = edits.add(@layout, index, start, end, label, edit change)
   @commit(change)
   id
 }
@@ -54,17 +63,18 @@ pub fn Sequence.relabel(edit self, id: SpanId, label: Str) fails Refusal {
   @commit(change)
 }
 
-// Removes a span, unless that would leave a child with no parent.
+// Removes a span and the blank spans that divide it, unless that would leave another child with no
+// parent, or its own parent with a gap. To clear a span of a dividing tier, relabel it as "".
 pub fn Sequence.remove(edit self, id: SpanId) fails Refusal {
   var change = @layout.new_change()
-  change.remove(@find_span(id).extent.id)
+  edits.remove(@layout, @find_span(id).extent, :fillers, edit change)
   @commit(change)
 }
 
 // Removes a span, and with it every span on the tiers below that would be left with no parent.
 pub fn Sequence.remove_with_children(edit self, id: SpanId) fails Refusal {
   var change = @layout.new_change()
-  edits.remove_with_children(@layout, @find_span(id).extent, edit change)
+  edits.remove(@layout, @find_span(id).extent, :all, edit change)
   @commit(change)
 }
 

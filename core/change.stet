@@ -27,9 +27,24 @@ pub fn Change.create(edit self, tier: Size, start: Size, end: Size, take label: 
   id
 }
 
+// Cuts a span in two. The first part keeps the id, and both keep the label. Returns the second's
+// id.
+pub fn Change.cut(edit self, extent: Extent, label: Str, position: Size) -> SpanId {
+  require extent.start < position < extent.end
+
+  @put(Extent { ..extent, end: position }, label)
+  @create(extent.tier, position, extent.end, label)
+}
+
 pub fn Change.remove(edit self, id: SpanId) {
   @touched.add(id)
   @written.remove(id)
+}
+
+// Returns the label of a span that's there after the change.
+pub fn Change.label(self, before: SpanSet, id: SpanId) -> Text {
+  span = (@written.by_id.get(id) else before.by_id.get(id)) else panic("the id came from a search")
+  span.label
 }
 
 // Returns what `SpanSet.overlapping` would after the change.
@@ -44,6 +59,25 @@ pub fn Change.overlapping(
   found.retain(extent => not @touched.has(extent.id))
   found.append(@written.overlapping(tier, start, end))
   found
+}
+
+// Returns the stretches from `start` up to `end` that the tier doesn't cover after the change.
+pub fn Change.gaps(
+  self,
+  before: SpanSet,
+  tier: Size,
+  start: Size,
+  end: Size,
+) -> List<(Size, Size)> {
+  var gaps = List<(Size, Size)>(), covered_to = start
+  if start >= end { return gaps }
+  for extent in @overlapping(before, tier, start, end).sorted_by(it => it.start) {
+    if covered_to < extent.start { gaps.push((covered_to, extent.start)) }
+    covered_to = max(covered_to, extent.end)
+  }
+
+  if covered_to < end { gaps.push((covered_to, end)) }
+  gaps
 }
 
 pub fn Change.apply_to(self, edit spans: SpanSet) {

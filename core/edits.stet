@@ -1,19 +1,84 @@
 // Plans the edits that reach several tiers. A plan may break a rule, and is then refused by the
 // layout, so nothing here has to look out for spans that are in the way.
+//
+// A filler is a span with no label on a dividing tier. It stands in for children that haven't been
+// marked yet, so it comes and goes with its parent, and gives way to a span that's added.
 
 import ./change { Change }
 import ./layout { Layout }
 import ./queries
 import ./rules
-import ./span_set { Extent }
-import ./tier { descendants }
+import ./span_set { Extent, SpanId }
+import ./tier { descendants, dividers }
 
-// Removes a span, and all the spans under it that are left with no parent.
-pub fn remove_with_children(layout: Layout, span: Extent, edit change: Change) {
-  change.remove(span.id)
-  for (index, parent) in descendants(layout.tiers, span.tier) {
-    for child in queries.inside(layout.spans, index, span) {
-      if not rules.has_parent(child, parent, layout.spans, change) { change.remove(child.id) }
+// Covers the parent tier with fillers, on a dividing tier that's about to be declared.
+pub fn fill_new_tier(layout: Layout, parent_tier: Size, edit change: Change) {
+  var edges = List<Size>()
+  for _, span in layout.spans.by_id {
+    if span.extent.tier == parent_tier { edges.extend([span.extent.start, span.extent.end]) }
+  }
+
+  edges.sort()
+  edges.dedup()
+  for i in 1..edges.size {
+    if not layout.spans.overlapping(parent_tier, edges[i - 1], edges[i]).is_empty() {
+      _ = change.create(layout.tiers.size, edges[i - 1], edges[i], "")
     }
+  }
+}
+
+pub fn add(
+  layout: Layout,
+  tier: Size,
+  start: Size,
+  end: Size,
+  label: Str,
+  edit change: Change,
+) -> SpanId {
+  if layout.tiers[tier].rule.is_dividing() {
+    cut_fillers(layout, tier, [start, end], edit change)
+    for extent in change.overlapping(layout.spans, tier, start, end) {
+      if is_filler(layout, extent, change) { change.remove(extent.id) }
+    }
+  }
+
+  for divider in dividers(layout.tiers, tier) {
+    cut_fillers(layout, divider, [start, end], edit change)
+    fill_gaps(layout, divider, start, end, edit change)
+  }
+
+  change.create(tier, start, end, label)
+}
+
+// Which of the spans that are left with no parent are removed along with it.
+pub type Orphans = all | fillers
+
+pub fn remove(layout: Layout, span: Extent, orphans: Orphans, edit change: Change) {
+  change.remove(span.id)
+  for (tier, parent) in descendants(layout.tiers, span.tier) {
+    for child in queries.inside(layout.spans, tier, span) {
+      may_go = orphans == :all or is_filler(layout, child, change)
+      if may_go and not rules.has_parent(child, parent, layout.spans, change) {
+        change.remove(child.id)
+      }
+    }
+  }
+}
+
+fn is_filler(layout: Layout, extent: Extent, change: Change) -> Bool {
+  layout.tiers[extent.tier].rule.is_dividing() and change.label(layout.spans, extent.id).is_empty()
+}
+
+fn cut_fillers(layout: Layout, tier: Size, positions: [Size], edit change: Change) {
+  for position in positions {
+    for extent in change.overlapping(layout.spans, tier, position, position) {
+      if is_filler(layout, extent, change) { _ = change.cut(extent, "", position) }
+    }
+  }
+}
+
+fn fill_gaps(layout: Layout, tier: Size, start: Size, end: Size, edit change: Change) {
+  for (gap_start, gap_end) in change.gaps(layout.spans, tier, start, end) {
+    _ = change.create(tier, gap_start, gap_end, "")
   }
 }

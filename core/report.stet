@@ -17,7 +17,8 @@ pub Span is Shown {
 pub type Obstacle =
   | overlap  // Another span of its tier would overlap it.
   | parent   // A child would stick out of it.
-  | child    // It would no longer lie within a parent.
+  | child    // It would stick out of a parent, or have none.
+  | gap      // A tier that divides it would leave a gap.
 
 pub type Refusal =
   | blocked(Obstacle, Span)  // The span is in the way, and is shown as it still is.
@@ -32,7 +33,8 @@ pub Refusal is Shown {
     match self {
       :blocked(:overlap, span) => "{span} is in the way: it would be overlapped"
       :blocked(:parent, span) => "{span} is in the way: a child would stick out of it"
-      :blocked(:child, span) => "{span} is in the way: it would no longer lie within a parent"
+      :blocked(:child, span) => "{span} is in the way: it would stick out of a parent, or have none"
+      :blocked(:gap, span) => "{span} is in the way: a tier that divides it would leave a gap"
       :no_parent(name) => "there's no span of \"{name}\" there to be the parent"
       :bad_range(start, end) => "{start}..{end} isn't a range of one or more of the tokens"
       :unknown_span(id) => "there's no span with the id {Int(id)}"
@@ -54,16 +56,19 @@ pub fn explain(layout: Layout, violation: Violation) -> Refusal {
   match violation {
     :overlap(_, other) => :blocked(:overlap, describe(layout, other.id))
     :orphan(child) => explain_orphan(layout, child)
+    :crossing(child, _) if is_unchanged(layout, child) =>
+      :blocked(:child, describe(layout, child.id))
+    :crossing(_, parent) => :blocked(:parent, describe(layout, parent.id))
+    :gap(parent, _) => :blocked(:gap, describe(layout, parent.id))
   }
 }
 
 fn explain_orphan(layout: Layout, child: Extent) -> Refusal {
-  former = layout.spans.by_id.get(child.id)?.extent
-  if former == child { return :blocked(:child, describe(layout, child.id)) }
+  if is_unchanged(layout, child) { return :blocked(:child, describe(layout, child.id)) }
 
   // The child is what changed, so blame the parent that it had, or else one that it runs into.
   parent_tier = layout.tiers[child.tier].parent else panic("only a child tier has orphans")
-  parents = match former {
+  parents = match layout.spans.by_id.get(child.id)?.extent {
     some(extent) => queries.containing(layout.spans, parent_tier, extent)
     none => queries.overlapping(layout.spans, parent_tier, child)
   }
@@ -72,4 +77,8 @@ fn explain_orphan(layout: Layout, child: Extent) -> Refusal {
     some(parent) => :blocked(:parent, describe(layout, parent.id))
     none => :no_parent(layout.tiers[parent_tier].name)
   }
+}
+
+fn is_unchanged(layout: Layout, extent: Extent) -> Bool {
+  layout.spans.by_id.get(extent.id)?.extent == extent
 }

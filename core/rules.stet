@@ -8,20 +8,29 @@ import ./tier { Tier }
 // A broken rule, with the spans as they would be after the change.
 pub type Violation =
   | overlap(changed: Extent, other: Extent)
-  | orphan(child: Extent)  // No parent span contains it.
+  | orphan(child: Extent)                    // No parent span contains it.
+  | crossing(child: Extent, parent: Extent)  // A dividing span straddles an edge of the parent.
+  | gap(parent: Extent, position: Size)      // No dividing span covers this token of the parent.
 
+// Parents are checked before their children, so the violation is the one nearest to its cause.
 pub fn find_violation(tiers: [Tier], before: SpanSet, change: Change) -> Violation? {
   for index, tier in tiers {
-    if tier.parent is some(parent) and find_orphan(index, parent, before, change) is some(found) {
-      return found
-    }
-
-    if not tier.rule.may_overlap() and find_overlap(index, before, change) is some(found) {
-      return found
-    }
+    if find_on_tier(index, tier, before, change) is some(found) { return found }
   }
 
   none
+}
+
+fn find_on_tier(index: Size, tier: Tier, before: SpanSet, change: Change) -> Violation? {
+  if tier.parent is some(parent) {
+    if find_orphan(index, parent, before, change) is some(found) { return found }
+    if tier.rule.is_dividing() {
+      if find_crossing(index, parent, before, change) is some(found) { return found }
+      if find_gap(index, parent, before, change) is some(found) { return found }
+    }
+  }
+
+  if tier.rule.may_overlap() { none } else { find_overlap(index, before, change) }
 }
 
 fn find_overlap(tier: Size, before: SpanSet, change: Change) -> Violation? {
@@ -60,6 +69,72 @@ fn find_orphan(tier: Size, parent_tier: Size, before: SpanSet, change: Change) -
 pub fn has_parent(child: Extent, parent_tier: Size, before: SpanSet, change: Change) -> Bool {
   change.overlapping(before, parent_tier, child.start, child.start + 1)
     .any(it => it.contains(child))
+}
+
+// Only parents that overlap each other can have a crossing without an orphan.
+fn find_crossing(tier: Size, parent_tier: Size, before: SpanSet, change: Change) -> Violation? {
+  for _, span in change.written.by_id {
+    changed = span.extent
+    if changed.tier == tier {
+      parents = change.overlapping(before, parent_tier, changed.start, changed.end)
+      if parents.first_where(it => not it.contains(changed)) is some(parent) {
+        return :crossing(changed, parent)
+      }
+    }
+
+    if changed.tier == parent_tier {
+      for edge in [changed.start, changed.end] {
+        if change.overlapping(before, tier, edge, edge).first() is some(child) {
+          return :crossing(child, changed)
+        }
+      }
+    }
+  }
+
+  none
+}
+
+// A gap can only open where a parent has gained tokens or a child has lost them.
+fn find_gap(tier: Size, parent_tier: Size, before: SpanSet, change: Change) -> Violation? {
+  for _, span in change.written.by_id {
+    if span.extent.tier != parent_tier { continue }
+    (start, end) = gained_stretch(span.extent, before)
+    if find_gap_in(tier, parent_tier, before, change, start, end) is some(found) { return found }
+  }
+
+  for id in change.touched {
+    former = before.by_id.get(id)?.extent else continue
+    if former.tier != tier { continue }
+    (start, end) = lost_stretch(former, before, change)
+    if find_gap_in(tier, parent_tier, before, change, start, end) is some(found) { return found }
+  }
+
+  none
+}
+
+// Looks from `start` up to `end` for a token that the parent tier covers and the tier doesn't.
+pub fn find_gap_in(
+  tier: Size,
+  parent_tier: Size,
+  before: SpanSet,
+  change: Change,
+  start: Size,
+  end: Size,
+) -> Violation? {
+  for (gap_start, gap_end) in change.gaps(before, tier, start, end) {
+    if change.overlapping(before, parent_tier, gap_start, gap_end).first() is some(parent) {
+      return :gap(parent, max(gap_start, parent.start))
+    }
+  }
+
+  none
+}
+
+// Returns the stretch of a written span that its tier may not have covered before.
+fn gained_stretch(written: Extent, before: SpanSet) -> (Size, Size) {
+  at_start = before.overlapping(written.tier, written.start, written.start + 1)
+  at_end = before.overlapping(written.tier, written.end - 1, written.end)
+  unshared_stretch(written, at_start, at_end)
 }
 
 // Returns the stretch of a former span that its tier may no longer hold in one piece.

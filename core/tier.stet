@@ -6,18 +6,21 @@ pub type Rule =
   | disjoint                  // Anywhere, as long as no two overlap.
   | within(Text)              // Each within one parent span, and no two overlapping.
   | overlapping_within(Text)  // Each within one parent span.
+  | divides(Text)             // Covering each parent span exactly, with no gaps or overlaps.
 
 pub table Rule.may_overlap(self) -> Bool {
   :overlapping or :overlapping_within(_) => true
-  :disjoint or :within(_)                => false
+  :disjoint or :within(_) or :divides(_) => false
 }
 
 pub fn Rule.parent(self) -> Str? {
   match self {
     :overlapping | :disjoint => none
-    :within(name) | :overlapping_within(name) => name
+    :within(name) | :overlapping_within(name) | :divides(name) => name
   }
 }
+
+pub fn Rule.is_dividing(self) -> Bool { self is :divides(_) }
 
 // `parent` is the index of the tier that the rule names, which was declared earlier.
 pub data Tier { name: Text, rule: Rule, parent: Size? }
@@ -28,6 +31,17 @@ pub fn descendants(tiers: [Tier], top: Size) -> List<(Size, Size)> {
   for index, tier in tiers {
     parent = tier.parent else continue
     if parent == top or found.any(it => it.0 == parent) { found.push((index, parent)) }
+  }
+
+  found
+}
+
+// Returns the tiers that divide `top`, those that divide them, and so on.
+pub fn dividers(tiers: [Tier], top: Size) -> List<Size> {
+  var found = List<Size>()
+  for index, tier in tiers {
+    parent = tier.parent else continue
+    if tier.rule.is_dividing() and (parent == top or found.has(parent)) { found.push(index) }
   }
 
   found

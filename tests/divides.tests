@@ -1,0 +1,80 @@
+import tiers { Rule, Sequence, Span }
+import ./helpers { brief, id_of, letters }
+
+fn sample(word_rule: Rule = :disjoint) -> Sequence<Char> {
+  var text = letters("banana bread")
+  text.declare("words", word_rule)
+  text.declare("syllables", :divides("words"))
+  text.declare("phones", :divides("syllables"))
+  _ = text.add("words", 0, 6, "banana")
+  text
+}
+
+test "a new parent is covered by a blank span on each tier that divides it" {
+  text = sample()
+  expect brief(text.spans(each("syllables", "phones"))) == "0-6:"
+}
+
+test "a dividing tier that's declared late covers the parents that are there" {
+  var text = sample(:overlapping)
+  _ = text.add("words", 4, 8, "na b")
+  _ = text.add("words", 10, 12, "ad")
+  text.declare("morphs", :divides("words"))
+  expect brief(text.spans("morphs")) == "0-4: 4-6: 6-8: 10-12:"
+}
+
+test "a span that's added takes the place of what's blank" {
+  var text = sample()
+  middle = text.add("syllables", 2, 4, "na")
+  expect brief(text.spans("syllables")) == "0-2: 2-4:na 4-6:"
+  expect brief(text.spans("phones")) == "0-2: 2-4: 4-6:"
+
+  text.relabel(middle, "")
+  _ = text.add("syllables", 1, 6, "anana")
+  expect brief(text.spans("syllables")) == "0-1: 1-6:anana"
+}
+
+test "a labeled span doesn't give way, on the same tier or below" {
+  var text = sample()
+  _ = text.add("syllables", 0, 2, "ba")
+  _ = text.add("phones", 3, 5, "an")
+  expect text.add("syllables", 1, 6, "x") fails :blocked(:overlap, Span { label: "ba", .. })
+  expect text.add("syllables", 2, 4, "x") fails :blocked(:child, Span { label: "an", .. })
+  expect brief(text.spans("syllables")) == "0-2:ba 2-6:"
+}
+
+test "a dividing span stays within one parent" {
+  var text = sample()
+  _ = text.add("words", 6, 9, " br")
+  expect text.add("syllables", 5, 7, "x") fails :blocked(:parent, Span { label: "banana", .. })
+  expect text.add("syllables", 9, 12, "x") fails :no_parent("words")
+}
+
+test "removing a dividing span would leave a gap in its parent" {
+  var text = sample()
+  id = text.add("syllables", 0, 2, "ba")
+  expect text.remove(id) fails :blocked(:gap, Span { label: "banana", .. })
+  expect text.remove_with_children(id) fails :blocked(:gap, Span { label: "banana", .. })
+}
+
+test "blank spans go with their parent, but labeled ones have to be asked for" {
+  var text = sample()
+  text.remove(text.add("words", 7, 12, "bread"))
+  expect brief(text.spans("phones")) == "0-6:"
+
+  _ = text.add("phones", 0, 1, "b")
+  word = id_of(text, "words", "banana")
+  expect text.remove(word) fails :blocked(:child, Span { label: "b", .. })
+  text.remove_with_children(word)
+  expect text.spans("syllables").is_empty() and text.spans("phones").is_empty()
+}
+
+test "each of two overlapping parents is divided exactly" {
+  var text = sample(:overlapping)
+  _ = text.add("syllables", 0, 2, "ba")
+  expect text.add("words", 1, 8, "x") fails :blocked(:child, Span { label: "ba", .. })
+
+  _ = text.add("words", 4, 8, "na b")
+  expect brief(text.spans("syllables")) == "0-2:ba 2-4: 4-6: 6-8:"
+  expect text.add("syllables", 2, 6, "nana") fails :blocked(:parent, Span { label: "na b", .. })
+}
