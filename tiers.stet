@@ -78,6 +78,34 @@ pub fn Sequence.remove_with_children(edit self, id: SpanId) fails Refusal {
   @commit(change)
 }
 
+// Splits a span in two at a position inside it, and with it every span under it that straddles the
+// position. Both parts keep the label. The first keeps the id, and the second's is returned.
+pub fn Sequence.split(edit self, id: SpanId, position: Int) -> SpanId fails Refusal {
+  extent = @find_span(id).extent
+  if not extent.start < position < extent.end {
+    fail :bad_cut(report.describe(@layout, id), position)
+  }
+
+  var change = @layout.new_change()
+  second = edits.split(@layout, extent, position, edit change)
+  @commit(change)
+  second
+}
+
+// Joins two spans of a tier into one that has the first's id, and that also covers any tokens
+// between them. Their children become its children, and aren't joined.
+pub fn Sequence.join(edit self, first: SpanId, second: SpanId, label: Str) fails Refusal {
+  kept = @find_span(first).extent
+  other = @find_span(second).extent
+  if first == second or kept.tier != other.tier {
+    fail :bad_join(report.describe(@layout, first), report.describe(@layout, second))
+  }
+
+  var change = @layout.new_change()
+  edits.join(@layout, kept, other, label, edit change)
+  @commit(change)
+}
+
 // Returns the span as it is now, or none if it's gone.
 pub fn Sequence.get(self, id: SpanId) -> Span? {
   if @layout.spans.by_id.has(id) { report.describe(@layout, id) } else { none }

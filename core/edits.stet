@@ -65,6 +65,37 @@ pub fn remove(layout: Layout, span: Extent, orphans: Orphans, edit change: Chang
   }
 }
 
+// Cuts a span, its children that straddle the position, their children that do, and so on. Returns
+// the id of the span's second part.
+pub fn split(layout: Layout, span: Extent, position: Size, edit change: Change) -> SpanId {
+  second = change.cut(span, change.label(layout.spans, span.id), position)
+  var cut_by_tier = Map<Size, List<Extent>>()
+  cut_by_tier[span.tier] = [span]
+  for (tier, parent) in descendants(layout.tiers, span.tier) {
+    straddling = layout.spans.overlapping(tier, position, position)
+    children = straddling.filter(child => cut_by_tier[parent].any(it => it.contains(child)))
+    for child in children {
+      _ = change.cut(child, change.label(layout.spans, child.id), position)
+    }
+
+    cut_by_tier[tier] = children
+  }
+
+  second
+}
+
+// Stretches `kept` over `other` and any tokens between them, and removes `other`.
+pub fn join(layout: Layout, kept: Extent, other: Extent, label: Str, edit change: Change) {
+  change.remove(other.id)
+  change.put(
+    Extent { ..kept, start: min(kept.start, other.start), end: max(kept.end, other.end) },
+    label,
+  )
+  for divider in dividers(layout.tiers, kept.tier) {
+    fill_gaps(layout, divider, min(kept.end, other.end), max(kept.start, other.start), edit change)
+  }
+}
+
 fn is_filler(layout: Layout, extent: Extent, change: Change) -> Bool {
   layout.tiers[extent.tier].rule.is_dividing() and change.label(layout.spans, extent.id).is_empty()
 }

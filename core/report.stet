@@ -24,6 +24,8 @@ pub type Refusal =
   | blocked(Obstacle, Span)  // The span is in the way, and is shown as it still is.
   | no_parent(tier: Text)    // The new span doesn't even overlap a span of this, its parent tier.
   | bad_range(start: Int, end: Int)
+  | bad_cut(span: Span, position: Int)   // The position isn't between two of the span's tokens.
+  | bad_join(first: Span, second: Span)  // They're the same span, or on different tiers.
   | unknown_span(SpanId)
   | unknown_tier(Text)
   | tier_exists(Text)
@@ -37,6 +39,8 @@ pub Refusal is Shown {
       :blocked(:gap, span) => "{span} is in the way: a tier that divides it would leave a gap"
       :no_parent(name) => "there's no span of \"{name}\" there to be the parent"
       :bad_range(start, end) => "{start}..{end} isn't a range of one or more of the tokens"
+      :bad_cut(span, position) => "{span} can't be split at {position}, which isn't inside it"
+      :bad_join(first, second) => "{first} and {second} aren't two spans of one tier"
       :unknown_span(id) => "there's no span with the id {Int(id)}"
       :unknown_tier(name) => "there's no tier named \"{name}\""
       :tier_exists(name) => "there's already a tier named \"{name}\""

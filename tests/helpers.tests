@@ -10,3 +10,21 @@ pub fn brief(spans: [Span]) -> Text { spans.map(it => "{it.start}-{it.end}:{it.l
 pub fn id_of(text: Sequence<Char>, tier: Str, label: Str) -> SpanId {
   text.spans(tier).first_where(it => it.label == label)?.id else panic("no span is labeled {label}")
 }
+
+// Returns "banana bread", marked as one turn with its words and their syllables, and one note.
+pub fn banana_bread() -> Sequence<Char> {
+  var text = letters("banana bread")
+  text.declare("turns", :disjoint)
+  text.declare("words", :within("turns"))
+  text.declare("syllables", :divides("words"))
+  text.declare("notes", :overlapping)
+  _ = text.add("turns", 0, 12, "Ann")
+  _ = text.add("words", 0, 6, "banana")
+  _ = text.add("words", 7, 12, "bread")
+  for (start, end, label) in [(0, 2, "ba"), (2, 4, "NA"), (4, 6, "na"), (7, 12, "bread")] {
+    _ = text.add("syllables", start, end, label)
+  }
+
+  _ = text.add("notes", 2, 6, "loud")
+  text
+}
