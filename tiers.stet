@@ -106,6 +106,20 @@ pub fn Sequence.join(edit self, first: SpanId, second: SpanId, label: Str) fails
   @commit(change)
 }
 
+// Moves the boundary at `origin` to `target`, for every span on every tier that starts or ends
+// there. If there's a boundary at `target` already, the two become one.
+pub fn Sequence.move_boundary(edit self, origin: Int, target: Int) fails Refusal {
+  if not 0 <= origin <= @tokens.size { fail :bad_position(origin) }
+  if not 0 <= target <= @tokens.size { fail :bad_position(target) }
+  var change = @layout.new_change()
+  if edits.move_boundary(@layout, origin, target, edit change) is some(collapsed) {
+    fail :blocked(:collapse, report.describe(@layout, collapsed.id))
+  }
+
+  if change.touched.is_empty() { fail :no_boundary(origin) }
+  @commit(change)
+}
+
 // Returns the span as it is now, or none if it's gone.
 pub fn Sequence.get(self, id: SpanId) -> Span? {
   if @layout.spans.by_id.has(id) { report.describe(@layout, id) } else { none }

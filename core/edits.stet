@@ -96,6 +96,21 @@ pub fn join(layout: Layout, kept: Extent, other: Extent, label: Str, edit change
   }
 }
 
+// Moves every edge at `origin` to `target`. Returns a span that would be left with no tokens, if
+// there is one, and the change is then incomplete.
+pub fn move_boundary(layout: Layout, origin: Size, target: Size, edit change: Change) -> Extent? {
+  for tier in 0..layout.tiers.size {
+    for extent in queries.bounded_at(layout.spans, tier, origin) {
+      start = if extent.start == origin { target } else { extent.start }
+      end = if extent.end == origin { target } else { extent.end }
+      if start >= end { return extent }
+      change.put(Extent { ..extent, start, end }, change.label(layout.spans, extent.id))
+    }
+  }
+
+  none
+}
+
 fn is_filler(layout: Layout, extent: Extent, change: Change) -> Bool {
   layout.tiers[extent.tier].rule.is_dividing() and change.label(layout.spans, extent.id).is_empty()
 }

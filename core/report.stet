@@ -15,15 +15,18 @@ pub Span is Shown {
 
 // Why a span is in the way of an edit.
 pub type Obstacle =
-  | overlap  // Another span of its tier would overlap it.
-  | parent   // A child would stick out of it.
-  | child    // It would stick out of a parent, or have none.
-  | gap      // A tier that divides it would leave a gap.
+  | overlap   // Another span of its tier would overlap it.
+  | parent    // A child would stick out of it.
+  | child     // It would stick out of a parent, or have none.
+  | gap       // A tier that divides it would leave a gap.
+  | collapse  // It would be left with no tokens.
 
 pub type Refusal =
   | blocked(Obstacle, Span)  // The span is in the way, and is shown as it still is.
   | no_parent(tier: Text)    // The new span doesn't even overlap a span of this, its parent tier.
   | bad_range(start: Int, end: Int)
+  | bad_position(Int)
+  | no_boundary(position: Int)
   | bad_cut(span: Span, position: Int)   // The position isn't between two of the span's tokens.
   | bad_join(first: Span, second: Span)  // They're the same span, or on different tiers.
   | unknown_span(SpanId)
@@ -37,8 +40,11 @@ pub Refusal is Shown {
       :blocked(:parent, span) => "{span} is in the way: a child would stick out of it"
       :blocked(:child, span) => "{span} is in the way: it would stick out of a parent, or have none"
       :blocked(:gap, span) => "{span} is in the way: a tier that divides it would leave a gap"
+      :blocked(:collapse, span) => "{span} is in the way: it would be left with no tokens"
       :no_parent(name) => "there's no span of \"{name}\" there to be the parent"
       :bad_range(start, end) => "{start}..{end} isn't a range of one or more of the tokens"
+      :bad_position(position) => "{position} is outside the sequence"
+      :no_boundary(position) => "no span starts or ends at {position}"
       :bad_cut(span, position) => "{span} can't be split at {position}, which isn't inside it"
       :bad_join(first, second) => "{first} and {second} aren't two spans of one tier"
       :unknown_span(id) => "there's no span with the id {Int(id)}"
