@@ -163,8 +163,7 @@ pub fn Sequence.overlapping(self, tier_name: Str, id: SpanId) -> List<Span> fail
 pub fn Sequence.following(self, tier_name: Str, id: SpanId, limit: Size? = none) -> List<Span>
     fails Refusal {
   index = @find_tier(tier_name)
-  end = @find_span(id).extent.end
-  @describe_all(@layout.spans.starting_from(index, end, limit else @layout.spans.by_id.size))
+  @describe_all(queries.following(@layout.spans, index, @find_span(id).extent, limit))
 }
 
 fn Sequence.find_tier(self, name: Str) -> Size fails Refusal {

@@ -1,6 +1,6 @@
 // A set of labeled spans that can be searched by id or by position. It knows nothing of the rules.
 
-import sorted { SortedMap }
+import sorted { Iter, SortedMap }
 
 // Identifies a span for as long as it exists. A sequence never uses an id twice.
 pub type SpanId = distinct Int
@@ -25,9 +25,16 @@ pub fn sort_extents(edit extents: List<Extent>) {
 data Band { tier: Size, reach: Size }
 
 fn band_of(extent: Extent) -> Band {
-  var reach: Size = 16
-  while reach < extent.end - extent.start { reach *= 16 }
-  Band { tier: extent.tier, reach }
+  claim never panics
+  claim result.tier == extent.tier and extent.end - extent.start <= result.reach
+
+  for bits in 4..56 by 4 {
+    if extent.end - extent.start <= 1 << bits {
+      return Band { tier: extent.tier, reach: 1 << bits }
+    }
+  }
+
+  Band { tier: extent.tier, reach: 1 << 56 }
 }
 
 // The tier, the reach, the start, the end and the id.
@@ -51,11 +58,29 @@ pub type SpanSet {
   index: SortedMap<IndexKey, ()> = SortedMap.new(),
   bands: List<Band> = [],
 }
+  claim @index.is_valid()
+  claim every id, span in @by_id {
+    span.extent.id == id and @index.has(key_of(span.extent)) and @bands.has(band_of(span.extent))
+  }
+  claim every entry in @index.entries() {
+    @by_id.get(SpanId(entry.key.4)) is some(span) and key_of(span.extent) == entry.key
+  }
 
-pub fn SpanSet.new() -> SpanSet { SpanSet {} }
+pub spec fn SpanSet.has(self, extent: Extent) -> Bool {
+  @by_id.get(extent.id) is some(span) and span.extent == extent
+}
+
+pub fn SpanSet.new() -> SpanSet {
+  claim result.by_id.is_empty()
+
+  SpanSet {}
+}
 
 // Adds a span, in place of any that has the same id.
 pub fn SpanSet.put(edit self, extent: Extent, take label: Text) {
+  claim @by_id.get(extent.id) == Labeled { extent, label: old label }
+  claim every id: SpanId { id == extent.id or @by_id.get(id) == (old @by_id).get(id) }
+
   if @by_id.put(extent.id, Labeled { extent, label }) is some(replaced) {
     _ = @index.remove(key_of(replaced.extent))
   }
@@ -65,38 +90,148 @@ pub fn SpanSet.put(edit self, extent: Extent, take label: Text) {
 }
 
 pub fn SpanSet.remove(edit self, id: SpanId) {
+  claim not @by_id.has(id)
+  claim every other: SpanId { other == id or @by_id.get(other) == (old @by_id).get(other) }
+
   if @by_id.swap_remove(id) is some(removed) { _ = @index.remove(key_of(removed.extent)) }
 }
 
 // Returns the tier's spans that start before `end` and end after `start`, in no particular order.
 pub fn SpanSet.overlapping(self, tier: Size, start: Size, end: Size) -> List<Extent> {
+  claim every it in result { @has(it) and it.tier == tier and it.overlaps(start, end) }
+  claim every it: Extent {
+    if @has(it) and it.tier == tier and it.overlaps(start, end) { result.has(it) }
+  }
+
   var found = List<Extent>()
-  for band in @bands {
-    if band.tier != tier { continue }
-    for entry in @index.iter()
-        .at_least(band.key_at(start - band.reach))
-        .less_than(band.key_at(end)) {
-      extent = extent_of(entry.key)
-      if start < extent.end { found.push(extent) }
+  for at, band in @bands {
+    invariant every it in found { @has(it) and it.tier == tier and it.overlaps(start, end) }
+    invariant every it: Extent {
+      if @has(it)
+          and it.tier == tier
+          and it.overlaps(start, end)
+          and @bands[..at].has(band_of(it)) {
+        found.has(it)
+      }
     }
+
+    if band.tier == tier { @add_overlapping(band, start, end, edit found) }
   }
 
   found
 }
 
-// Returns the tier's first `limit` spans that start at or after a position, in reading order.
-pub fn SpanSet.starting_from(self, tier: Size, position: Size, limit: Size) -> List<Extent> {
+fn SpanSet.add_overlapping(self, band: Band, start: Size, end: Size, edit found: List<Extent>) {
+  claim every it in found {
+    (old found).has(it) or (@has(it) and it.tier == band.tier and it.overlaps(start, end))
+  }
+
+  claim every it in old found { found.has(it) }
+  claim every it: Extent {
+    if @has(it) and band_of(it) == band and it.overlaps(start, end) { found.has(it) }
+  }
+
+  for entry in @entries_in(band, start - band.reach, end) {
+    invariant _rest.is_valid() and not _rest.is_reversed()
+    invariant every left in _rest.entries() { @is_indexed(left.key, band, start - band.reach, end) }
+    invariant every it in found {
+      (old found).has(it) or (@has(it) and it.tier == band.tier and it.overlaps(start, end))
+    }
+
+    invariant every it in old found { found.has(it) }
+    invariant every it: Extent {
+      if @has(it) and band_of(it) == band and it.overlaps(start, end) {
+        found.has(it) or _rest.entries().any(left => left.key == key_of(it))
+      }
+    }
+
+    extent = extent_of(entry.key)
+    if start < extent.end { found.push(extent) }
+  }
+}
+
+// Returns the tier's spans that start at or after a position, in no particular order. With a limit,
+// it leaves out some that can't be among the first `limit` in reading order.
+pub fn SpanSet.starting_from(self, tier: Size, position: Size, limit: Size?) -> List<Extent> {
+  claim every it in result { @has(it) and it.tier == tier and it.start >= position }
+  claim every it: Extent {
+    if limit is none and @has(it) and it.tier == tier and it.start >= position { result.has(it) }
+  }
+
   var found = List<Extent>()
-  for band in @bands {
-    if band.tier != tier { continue }
-    later = @index.iter().at_least(band.key_at(position)).less_than(band.key_at(Int.max_value()))
-    for taken, entry in later {
-      if taken == limit { break }
-      found.push(extent_of(entry.key))
+  for at, band in @bands {
+    invariant every it in found { @has(it) and it.tier == tier and it.start >= position }
+    invariant every it: Extent {
+      if limit is none
+          and @has(it)
+          and it.tier == tier
+          and it.start >= position
+          and @bands[..at].has(band_of(it)) {
+        found.has(it)
+      }
+    }
+
+    if band.tier == tier { @add_starting_from(band, position, limit, edit found) }
+  }
+
+  found
+}
+
+fn SpanSet.add_starting_from(
+  self,
+  band: Band,
+  position: Size,
+  limit: Size?,
+  edit found: List<Extent>,
+) {
+  claim every it in found {
+    (old found).has(it) or (@has(it) and it.tier == band.tier and it.start >= position)
+  }
+
+  claim every it in old found { found.has(it) }
+  claim every it: Extent {
+    if limit is none and @has(it) and band_of(it) == band and it.start >= position { found.has(it) }
+  }
+
+  for taken, entry in @entries_in(band, position, Int.max_value()) {
+    invariant _rest.is_valid() and not _rest.is_reversed()
+    invariant every left in _rest.entries() {
+      @is_indexed(left.key, band, position, Int.max_value())
+    }
+
+    invariant every it in found {
+      (old found).has(it) or (@has(it) and it.tier == band.tier and it.start >= position)
+    }
+
+    invariant every it in old found { found.has(it) }
+    invariant every it: Extent {
+      if @has(it) and band_of(it) == band and it.start >= position {
+        found.has(it) or _rest.entries().any(left => left.key == key_of(it))
+      }
+    }
+
+    if limit is some(most) and taken == most { break }
+    found.push(extent_of(entry.key))
+  }
+}
+
+// Returns the index's entries for the band's spans that start from `low` up to `high`.
+fn SpanSet.entries_in(self, band: Band, low: Int, high: Int) -> Iter<IndexKey, ()> {
+  from self
+  claim result.is_valid() and not result.is_reversed()
+  claim every entry in result.entries() { @is_indexed(entry.key, band, low, high) }
+  claim every it: Extent {
+    if @has(it) and band_of(it) == band and low <= it.start < high {
+      result.entries().any(entry => entry.key == key_of(it))
     }
   }
 
-  sort_extents(edit found)
-  found.truncate(limit)
-  found
+  @index.iter().at_least(band.key_at(low)).less_than(band.key_at(high))
+}
+
+spec fn SpanSet.is_indexed(self, key: IndexKey, band: Band, low: Int, high: Int) -> Bool {
+  @by_id.get(SpanId(key.4)) is some(span)
+    and key_of(span.extent) == key
+    and key.0 == band.tier
+    and low <= key.2 < high
 }
