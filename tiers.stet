@@ -37,6 +37,7 @@ pub fn Sequence.declare(edit self, name: Str, take rule: Rule) fails Refusal {
     edits.fill_new_tier(@layout, index, edit change)
   }
 
+  // allow(slow-guard): The loop is over the change, which is gone through anyway.
   if @layout.declare(Tier { name, rule, parent }, change) is not none {
     panic("a new tier's blank spans obey its rule")
   }
@@ -181,6 +182,7 @@ fn Sequence.check_range(self, start: Int, end: Int) fails Refusal {
 }
 
 fn Sequence.commit(edit self, change: Change) fails Refusal {
+  // allow(slow-guard): The loop is over the change, which is gone through anyway.
   if @layout.apply(change) is some(violation) { fail report.explain(@layout, violation) }
 }
 

@@ -1,6 +1,7 @@
 // An edit that has been planned but not made. It's laid over the spans as they were `before`, so
 // the rules can be checked on the outcome while nothing has changed yet.
 
+import ./meaning { is_covered }
 import ./span_set { Extent, SpanId, SpanSet }
 
 pub type Change {
@@ -9,6 +10,12 @@ pub type Change {
   // The ids of the spans that are written or removed.
   pub readonly touched: Set<SpanId> = Set(),
   pub readonly next_id: Int,
+}
+  claim every id, _ in @written.by_id { @touched.has(id) }
+
+// Whether the span is there after the change.
+pub spec fn Change.has(self, before: SpanSet, extent: Extent) -> Bool {
+  @written.has(extent) or (before.has(extent) and not @touched.has(extent.id))
 }
 
 pub fn Change.new(next_id: Int) -> Change { Change { next_id } }
@@ -55,6 +62,14 @@ pub fn Change.overlapping(
   start: Size,
   end: Size,
 ) -> List<Extent> {
+  claim every it in result {
+    @has(before, it) and it.tier == tier and it.overlaps(start, end)
+  }
+
+  claim every it: Extent {
+    if @has(before, it) and it.tier == tier and it.overlaps(start, end) { result.has(it) }
+  }
+
   var found = before.overlapping(tier, start, end)
   found.retain(extent => not @touched.has(extent.id))
   found.append(@written.overlapping(tier, start, end))
@@ -69,9 +84,39 @@ pub fn Change.gaps(
   start: Size,
   end: Size,
 ) -> List<(Size, Size)> {
+  claim every gap in result { start <= gap.0 < gap.1 <= end }
+  claim every gap in result {
+    every it: Extent {
+      if @has(before, it) and it.tier == tier { not it.overlaps(gap.0, gap.1) }
+    }
+  }
+
+  claim every token in start..end {
+    is_covered(it => @has(before, it), tier, token) or any gap in result { gap.0 <= token < gap.1 }
+  }
+
   var gaps = List<(Size, Size)>(), covered_to = start
   if start >= end { return gaps }
-  for extent in @overlapping(before, tier, start, end).sorted_by(it => it.start) {
+  extents = @overlapping(before, tier, start, end).sorted_by(it => it.start)
+  prove every it in extents {
+    @has(before, it) and it.tier == tier and it.overlaps(start, end)
+  }
+
+  prove every it: Extent {
+    if @has(before, it) and it.tier == tier and it.overlaps(start, end) { extents.has(it) }
+  }
+
+  for at, extent in extents {
+    invariant start <= covered_to and every it in extents[..at] { it.end <= covered_to }
+    invariant every gap in gaps { start <= gap.0 < gap.1 <= end }
+    invariant every gap in gaps {
+      every it in extents { not it.overlaps(gap.0, gap.1) }
+    }
+
+    invariant every token in start..covered_to {
+      is_covered(it => @has(before, it), tier, token) or any gap in gaps { gap.0 <= token < gap.1 }
+    }
+
     if covered_to < extent.start { gaps.push((covered_to, extent.start)) }
     covered_to = max(covered_to, extent.end)
   }
@@ -81,7 +126,18 @@ pub fn Change.gaps(
 }
 
 pub fn Change.apply_to(self, edit spans: SpanSet) {
+  claim every it: Extent { spans.has(it) == @has(old spans, it) }
+
   for id in @touched {
+    invariant every other: SpanId {
+      spans.by_id.get(other)
+        == if @touched.has(other) and not _rest.has(other) {
+          @written.by_id.get(other)
+        } else {
+          (old spans).by_id.get(other)
+        }
+    }
+
     match @written.by_id.get(id) {
       some(span) => spans.put(span.extent, span.label)
       none => spans.remove(id)

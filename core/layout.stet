@@ -1,17 +1,19 @@
 // The tiers and their spans. Every edit goes through this module, which holds it to the rules.
 
 import ./change { Change }
+import ./meaning { obeys_all }
 import ./rules { Violation }
-import ./span_set { SpanSet }
+import ./span_set { Extent, SpanSet }
 import ./tier { Tier }
-
-const last_position: Size = 1 << 56
 
 pub type Layout {
   pub readonly tiers: List<Tier> = [],
   pub readonly spans: SpanSet = SpanSet.new(),
   next_id: Int = 1,
 }
+  // Every tier obeys its rule after every edit.
+  claim obeys_all(it => @spans.has(it), @tiers)
+  claim every _, span in @spans.by_id { span.extent.tier < @tiers.size }
 
 pub fn Layout.new() -> Layout { Layout {} }
 
@@ -19,6 +21,16 @@ pub fn Layout.new_change(self) -> Change { Change.new(@next_id) }
 
 // Makes the change, or else returns the rule that it would break.
 pub fn Layout.apply(edit self, change: Change) -> Violation? {
+  require every _, span in change.written.by_id { span.extent.tier < @tiers.size }
+
+  // A change is made exactly when its outcome obeys the rules, and otherwise nothing changes.
+  claim (result is none) == obeys_all(it => change.has(old @spans, it), @tiers)
+  claim if result is none {
+    every it: Extent { @spans.has(it) == change.has(old @spans, it) }
+  } else {
+    identical(self, old self)
+  }
+
   if rules.find_violation(@tiers, @spans, change) is some(violation) { return violation }
   change.apply_to(edit @spans)
   @next_id = change.next_id
@@ -27,16 +39,15 @@ pub fn Layout.apply(edit self, change: Change) -> Violation? {
 
 // Adds a tier along with its first spans, or else returns the rule that they would break.
 pub fn Layout.declare(edit self, take tier: Tier, change: Change) -> Violation? {
-  // The spans that are already there haven't been held to this rule, so they're all looked at.
-  if tier.rule.is_dividing() and tier.parent is some(parent) {
-    gap = rules.find_gap_in(@tiers.size, parent, @spans, change, 0, last_position)
-    if gap is not none { return gap }
+  require every _, span in change.written.by_id { span.extent.tier <= @tiers.size }
+
+  if rules.find_on_new_tier(@tiers.size, tier, @spans, change) is some(violation) {
+    return violation
   }
 
-  tiers = @tiers + [tier]
-  if rules.find_violation(tiers, @spans, change) is some(violation) { return violation }
+  if rules.find_violation(@tiers, @spans, change) is some(violation) { return violation }
   change.apply_to(edit @spans)
   @next_id = change.next_id
-  @tiers = tiers
+  @tiers.push(tier)
   none
 }

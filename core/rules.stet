@@ -2,8 +2,14 @@
 // before, and so only looks where the change could have broken one.
 
 import ./change { Change }
+import ./meaning {
+  covers, crosses, is_aligned, is_covered, is_disjoint, is_held, is_inside, lies_within, obeys,
+  obeys_all,
+}
 import ./span_set { Extent, SpanSet }
 import ./tier { Tier }
+
+const last_position: Size = 1 << 56
 
 // A broken rule, with the spans as they would be after the change.
 pub type Violation =
@@ -14,6 +20,12 @@ pub type Violation =
 
 // Parents are checked before their children, so the violation is the one nearest to its cause.
 pub fn find_violation(tiers: [Tier], before: SpanSet, change: Change) -> Violation? {
+  claim if result is none and obeys_all(it => before.has(it), tiers) {
+    obeys_all(it => change.has(before, it), tiers)
+  }
+
+  claim if result is not none { not obeys_all(it => change.has(before, it), tiers) }
+
   for index, tier in tiers {
     if find_on_tier(index, tier, before, change) is some(found) { return found }
   }
@@ -21,7 +33,29 @@ pub fn find_violation(tiers: [Tier], before: SpanSet, change: Change) -> Violati
   none
 }
 
+// Checks a tier that's being declared, which had no spans before.
+pub fn find_on_new_tier(index: Size, tier: Tier, before: SpanSet, change: Change) -> Violation? {
+  proved require every it: Extent {
+    if before.has(it) { it.tier != index }
+  }
+
+  claim (result is none) == obeys(it => change.has(before, it), index, tier)
+
+  // The parents that are already there haven't been held to this rule, so they're all looked at.
+  if tier.rule.is_dividing() and tier.parent is some(parent) {
+    if find_gap_in(index, parent, before, change, 0, last_position) is some(found) { return found }
+  }
+
+  find_on_tier(index, tier, before, change)
+}
+
 fn find_on_tier(index: Size, tier: Tier, before: SpanSet, change: Change) -> Violation? {
+  claim if result is none and obeys(it => before.has(it), index, tier) {
+    obeys(it => change.has(before, it), index, tier)
+  }
+
+  claim if result is not none { not obeys(it => change.has(before, it), index, tier) }
+
   if tier.parent is some(parent) {
     if find_orphan(index, parent, before, change) is some(found) { return found }
     if tier.rule.is_dividing() {
@@ -34,6 +68,12 @@ fn find_on_tier(index: Size, tier: Tier, before: SpanSet, change: Change) -> Vio
 }
 
 fn find_overlap(tier: Size, before: SpanSet, change: Change) -> Violation? {
+  claim if result is none and is_disjoint(it => before.has(it), tier) {
+    is_disjoint(it => change.has(before, it), tier)
+  }
+
+  claim if result is not none { not is_disjoint(it => change.has(before, it), tier) }
+
   for _, span in change.written.by_id {
     changed = span.extent
     if changed.tier != tier { continue }
@@ -46,6 +86,14 @@ fn find_overlap(tier: Size, before: SpanSet, change: Change) -> Violation? {
 }
 
 fn find_orphan(tier: Size, parent_tier: Size, before: SpanSet, change: Change) -> Violation? {
+  claim if result is none and lies_within(it => before.has(it), tier, parent_tier) {
+    lies_within(it => change.has(before, it), tier, parent_tier)
+  }
+
+  claim if result is not none {
+    not lies_within(it => change.has(before, it), tier, parent_tier)
+  }
+
   for _, span in change.written.by_id {
     child = span.extent
     if child.tier == tier and not has_parent(child, parent_tier, before, change) {
@@ -67,35 +115,73 @@ fn find_orphan(tier: Size, parent_tier: Size, before: SpanSet, change: Change) -
 
 // Whether a span of the parent tier contains the child after the change.
 pub fn has_parent(child: Extent, parent_tier: Size, before: SpanSet, change: Change) -> Bool {
+  claim result == is_held(it => change.has(before, it), parent_tier, child)
+
   change.overlapping(before, parent_tier, child.start, child.start + 1)
     .any(it => it.contains(child))
 }
 
 // Only parents that overlap each other can have a crossing without an orphan.
 fn find_crossing(tier: Size, parent_tier: Size, before: SpanSet, change: Change) -> Violation? {
+  claim if result is none and is_aligned(it => before.has(it), tier, parent_tier) {
+    is_aligned(it => change.has(before, it), tier, parent_tier)
+  }
+
+  claim if result is not none {
+    not is_aligned(it => change.has(before, it), tier, parent_tier)
+  }
+
   for _, span in change.written.by_id {
     changed = span.extent
-    if changed.tier == tier {
-      parents = change.overlapping(before, parent_tier, changed.start, changed.end)
-      if parents.first_where(it => not it.contains(changed)) is some(parent) {
-        return :crossing(changed, parent)
-      }
+    if changed.tier == tier
+        and crossed_parent(changed, parent_tier, before, change) is some(parent) {
+      return :crossing(changed, parent)
     }
 
-    if changed.tier == parent_tier {
-      for edge in [changed.start, changed.end] {
-        if change.overlapping(before, tier, edge, edge).first() is some(child) {
-          return :crossing(child, changed)
-        }
-      }
+    if changed.tier == parent_tier
+        and crossing_child(changed, tier, before, change) is some(child) {
+      return :crossing(child, changed)
     }
   }
 
   none
 }
 
+fn crossed_parent(child: Extent, parent_tier: Size, before: SpanSet, change: Change) -> Extent? {
+  claim if result is some(parent) {
+    change.has(before, parent) and parent.tier == parent_tier and crosses(child, parent)
+  } else {
+    every parent: Extent {
+      if change.has(before, parent) and parent.tier == parent_tier { not crosses(child, parent) }
+    }
+  }
+
+  parents = change.overlapping(before, parent_tier, child.start, child.end)
+  parents.first_where(it => not it.contains(child))
+}
+
+fn crossing_child(parent: Extent, tier: Size, before: SpanSet, change: Change) -> Extent? {
+  claim if result is some(child) {
+    change.has(before, child) and child.tier == tier and crosses(child, parent)
+  } else {
+    every child: Extent {
+      if change.has(before, child) and child.tier == tier { not crosses(child, parent) }
+    }
+  }
+
+  at_start = change.overlapping(before, tier, parent.start, parent.start)
+  at_end = change.overlapping(before, tier, parent.end, parent.end)
+  at_start.first() else at_end.first()
+}
+
 // A gap can only open where a parent has gained tokens or a child has lost them.
 fn find_gap(tier: Size, parent_tier: Size, before: SpanSet, change: Change) -> Violation? {
+  claim if result is none and covers(it => before.has(it), tier, parent_tier) {
+    covers(it => change.has(before, it), tier, parent_tier)
+  }
+
+  claim if result is not none { not covers(it => change.has(before, it), tier, parent_tier) }
+
   for _, span in change.written.by_id {
     if span.extent.tier != parent_tier { continue }
     (start, end) = gained_stretch(span.extent, before)
@@ -113,7 +199,7 @@ fn find_gap(tier: Size, parent_tier: Size, before: SpanSet, change: Change) -> V
 }
 
 // Looks from `start` up to `end` for a token that the parent tier covers and the tier doesn't.
-pub fn find_gap_in(
+fn find_gap_in(
   tier: Size,
   parent_tier: Size,
   before: SpanSet,
@@ -121,6 +207,16 @@ pub fn find_gap_in(
   start: Size,
   end: Size,
 ) -> Violation? {
+  claim if result is none {
+    every token in start..end {
+      if is_covered(it => change.has(before, it), parent_tier, token) {
+        is_covered(it => change.has(before, it), tier, token)
+      }
+    }
+  }
+
+  claim if result is not none { not covers(it => change.has(before, it), tier, parent_tier) }
+
   for (gap_start, gap_end) in change.gaps(before, tier, start, end) {
     if change.overlapping(before, parent_tier, gap_start, gap_end).first() is some(parent) {
       return :gap(parent, max(gap_start, parent.start))
@@ -132,6 +228,10 @@ pub fn find_gap_in(
 
 // Returns the stretch of a written span that its tier may not have covered before.
 fn gained_stretch(written: Extent, before: SpanSet) -> (Size, Size) {
+  claim every token in written.start..written.end {
+    result.0 <= token < result.1 or is_covered(it => before.has(it), written.tier, token)
+  }
+
   at_start = before.overlapping(written.tier, written.start, written.start + 1)
   at_end = before.overlapping(written.tier, written.end - 1, written.end)
   unshared_stretch(written, at_start, at_end)
@@ -139,6 +239,16 @@ fn gained_stretch(written: Extent, before: SpanSet) -> (Size, Size) {
 
 // Returns the stretch of a former span that its tier may no longer hold in one piece.
 fn lost_stretch(former: Extent, before: SpanSet, change: Change) -> (Size, Size) {
+  claim every part: Extent {
+    if is_inside(part, former) {
+      part.overlaps(result.0, result.1) or is_held(it => change.has(before, it), former.tier, part)
+    }
+  }
+
+  claim every token in former.start..former.end {
+    result.0 <= token < result.1 or is_covered(it => change.has(before, it), former.tier, token)
+  }
+
   at_start = change.overlapping(before, former.tier, former.start, former.start + 1)
   at_end = change.overlapping(before, former.tier, former.end - 1, former.end)
   unshared_stretch(former, at_start, at_end)

@@ -24,6 +24,7 @@ pub fn Rule.is_dividing(self) -> Bool { self is :divides(_) }
 
 // `parent` is the index of the tier that the rule names, which was declared earlier.
 pub data Tier { name: Text, rule: Rule, parent: Size? }
+  where (parent is none) == (rule is :overlapping | :disjoint)
 
 // Returns the tiers under `top`, each with its parent's index. A parent comes before its children.
 pub fn descendants(tiers: [Tier], top: Size) -> List<(Size, Size)> {
