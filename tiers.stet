@@ -9,6 +9,7 @@ pub module
 import ./core/change { Change }
 import ./core/edits
 import ./core/layout { Layout }
+import ./core/meaning { is_moved }
 import ./core/queries
 import ./core/report
 import ./core/span_set { Extent, Labeled }
@@ -22,6 +23,10 @@ pub type SpanId = span_set.SpanId
 
 // A token can be anything, such as a character, a word or a frame of a recording.
 pub type Sequence<Token: Owned> { pub readonly tokens: List<Token>, layout: Layout }
+  // A refused edit changes nothing.
+  claim every pub method {
+    if fails { identical(self, old self) }
+  }
 
 pub fn Sequence.new(take tokens: List<Token>) -> Sequence<Token> {
   Sequence { tokens, layout: Layout.new() }
@@ -110,6 +115,12 @@ pub fn Sequence.join(edit self, first: SpanId, second: SpanId, label: Str) fails
 // Moves the boundary at `origin` to `target`, for every span on every tier that starts or ends
 // there. If there's a boundary at `target` already, the two become one.
 pub fn Sequence.move_boundary(edit self, origin: Int, target: Int) fails Refusal {
+  claim if succeeds {
+    every id: SpanId {
+      is_moved((old @layout).spans.by_id.get(id), @layout.spans.by_id.get(id), origin, target)
+    }
+  }
+
   if not 0 <= origin <= @tokens.size { fail :bad_position(origin) }
   if not 0 <= target <= @tokens.size { fail :bad_position(target) }
   var change = @layout.new_change()

@@ -2,7 +2,7 @@
 // the rules can be checked on the outcome while nothing has changed yet.
 
 import ./meaning { is_covered }
-import ./span_set { Extent, SpanId, SpanSet }
+import ./span_set { Extent, Labeled, SpanId, SpanSet }
 
 pub type Change {
   // The spans that are new, and the new versions of those that change.
@@ -16,6 +16,11 @@ pub type Change {
 // Whether the span is there after the change.
 pub spec fn Change.has(self, before: SpanSet, extent: Extent) -> Bool {
   @written.has(extent) or (before.has(extent) and not @touched.has(extent.id))
+}
+
+// The span that has this id after the change.
+pub spec fn Change.get(self, before: SpanSet, id: SpanId) -> Labeled? {
+  if @touched.has(id) { @written.by_id.get(id) } else { before.by_id.get(id) }
 }
 
 pub fn Change.new(next_id: Int) -> Change { Change { next_id } }
@@ -127,6 +132,7 @@ pub fn Change.gaps(
 
 pub fn Change.apply_to(self, edit spans: SpanSet) {
   claim every it: Extent { spans.has(it) == @has(old spans, it) }
+  claim every id: SpanId { spans.by_id.get(id) == @get(old spans, id) }
 
   for id in @touched {
     invariant every other: SpanId {

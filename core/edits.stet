@@ -6,6 +6,7 @@
 
 import ./change { Change }
 import ./layout { Layout }
+import ./meaning { is_moved }
 import ./queries
 import ./rules
 import ./span_set { Extent, SpanId }
@@ -99,16 +100,47 @@ pub fn join(layout: Layout, kept: Extent, other: Extent, label: Str, edit change
 // Moves every edge at `origin` to `target`. Returns a span that would be left with no tokens, if
 // there is one, and the change is then incomplete.
 pub fn move_boundary(layout: Layout, origin: Size, target: Size, edit change: Change) -> Extent? {
-  for tier in 0..layout.tiers.size {
-    for extent in queries.bounded_at(layout.spans, tier, origin) {
-      start = if extent.start == origin { target } else { extent.start }
-      end = if extent.end == origin { target } else { extent.end }
-      if start >= end { return extent }
-      change.put(Extent { ..extent, start, end }, change.label(layout.spans, extent.id))
+  require change.touched.is_empty()
+  claim if result is none {
+    every id: SpanId {
+      is_moved(layout.spans.by_id.get(id), change.get(layout.spans, id), origin, target)
     }
   }
 
+  extents = using_boundary(layout, origin)
+  for at, extent in extents {
+    invariant every it in extents[..at] { change.touched.has(it.id) }
+    invariant every id in change.touched {
+      is_moved(layout.spans.by_id.get(id), change.written.by_id.get(id), origin, target)
+    }
+
+    start = if extent.start == origin { target } else { extent.start }
+    end = if extent.end == origin { target } else { extent.end }
+    if start >= end { return extent }
+    change.put(Extent { ..extent, start, end }, layout.spans.by_id[extent.id].label)
+  }
+
   none
+}
+
+fn using_boundary(layout: Layout, position: Size) -> List<Extent> {
+  claim every it: Extent {
+    result.has(it) == (layout.spans.has(it) and (it.start == position or it.end == position))
+  }
+
+  var found = List<Extent>()
+  for tier in 0..layout.tiers.size {
+    invariant every it: Extent {
+      found.has(it)
+        == (layout.spans.has(it)
+          and it.tier < tier
+          and (it.start == position or it.end == position))
+    }
+
+    found.append(queries.bounded_at(layout.spans, tier, position))
+  }
+
+  found
 }
 
 fn is_filler(layout: Layout, extent: Extent, change: Change) -> Bool {

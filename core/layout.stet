@@ -3,7 +3,7 @@
 import ./change { Change }
 import ./meaning { obeys_all }
 import ./rules { Violation }
-import ./span_set { Extent, SpanSet }
+import ./span_set { SpanId, SpanSet }
 import ./tier { Tier }
 
 pub type Layout {
@@ -26,7 +26,7 @@ pub fn Layout.apply(edit self, change: Change) -> Violation? {
   // A change is made exactly when its outcome obeys the rules, and otherwise nothing changes.
   claim (result is none) == obeys_all(it => change.has(old @spans, it), @tiers)
   claim if result is none {
-    every it: Extent { @spans.has(it) == change.has(old @spans, it) }
+    @tiers == old @tiers and every id: SpanId { @spans.by_id.get(id) == change.get(old @spans, id) }
   } else {
     identical(self, old self)
   }

@@ -1,7 +1,7 @@
-// What the tiers' rules mean, for the claims. Nothing here is compiled, and it calls none of the
-// code that it judges. `has` says which spans there are.
+// What the tiers' rules and the edits mean, for the claims. Nothing here is compiled, and it calls
+// none of the code that it judges. `has` says which spans there are.
 
-import ./span_set { Extent }
+import ./span_set { Extent, Labeled }
 import ./tier { Tier }
 
 pub spec fn obeys_all(has: fn(Extent) -> Bool, tiers: [Tier]) -> Bool {
@@ -71,4 +71,15 @@ pub spec fn is_inside(inner: Extent, outer: Extent) -> Bool {
 
 pub spec fn crosses(child: Extent, parent: Extent) -> Bool {
   not are_apart(child, parent) and not is_inside(child, parent)
+}
+
+// Whether `now` is what moving a boundary makes of `was`. None stands for an id with no span.
+pub spec fn is_moved(was: Labeled?, now: Labeled?, origin: Int, target: Int) -> Bool {
+  before = was else return now is none
+  after = now else return false
+  after.label == before.label
+    and after.extent.tier == before.extent.tier
+    and after.extent.start
+      == (if before.extent.start == origin { target } else { before.extent.start })
+    and after.extent.end == (if before.extent.end == origin { target } else { before.extent.end })
 }
