@@ -9,7 +9,7 @@ pub module
 import ./core/change { Change }
 import ./core/edits
 import ./core/layout { Layout }
-import ./core/meaning { is_moved }
+import ./core/meaning { is_moved, is_split }
 import ./core/queries
 import ./core/report
 import ./core/span_set { Extent, Labeled }
@@ -87,6 +87,17 @@ pub fn Sequence.remove_with_children(edit self, id: SpanId) fails Refusal {
 // Splits a span in two at a position inside it, and with it every span under it that straddles the
 // position. Both parts keep the label. The first keeps the id, and the second's is returned.
 pub fn Sequence.split(edit self, id: SpanId, position: Int) -> SpanId fails Refusal {
+  claim if succeeds {
+    (old @layout).spans.by_id.get(id) is some(span)
+      and is_split(
+        it => (old @layout).spans.has(it),
+        it => @layout.spans.has(it),
+        @layout.tiers,
+        span.extent,
+        position,
+      )
+  }
+
   extent = @find_span(id).extent
   if not extent.start < position < extent.end {
     fail :bad_cut(report.describe(@layout, id), position)

@@ -11,7 +11,7 @@ pub type Change {
   pub readonly touched: Set<SpanId> = Set(),
   pub readonly next_id: Int,
 }
-  claim every id, _ in @written.by_id { @touched.has(id) }
+  claim every id, _ in @written.by_id { @touched.has(id) and Int(id) < @next_id }
 
 // Whether the span is there after the change.
 pub spec fn Change.has(self, before: SpanSet, extent: Extent) -> Bool {
@@ -26,6 +26,8 @@ pub spec fn Change.get(self, before: SpanSet, id: SpanId) -> Labeled? {
 pub fn Change.new(next_id: Int) -> Change { Change { next_id } }
 
 pub fn Change.put(edit self, extent: Extent, take label: Text) {
+  require Int(extent.id) < @next_id
+
   @touched.add(extent.id)
   @written.put(extent, label)
 }
@@ -43,6 +45,15 @@ pub fn Change.create(edit self, tier: Size, start: Size, end: Size, take label: 
 // id.
 pub fn Change.cut(edit self, extent: Extent, label: Str, position: Size) -> SpanId {
   require extent.start < position < extent.end
+  claim Int(result) == old @next_id and @next_id == old @next_id + 1
+  claim @written.has(Extent { ..extent, end: position })
+    and @written.has(Extent { ..extent, id: result, start: position })
+  claim every id: SpanId {
+    id == extent.id
+      or id == result
+      or (@written.by_id.get(id) == (old @written).by_id.get(id)
+        and @touched.has(id) == (old @touched).has(id))
+  }
 
   @put(Extent { ..extent, end: position }, label)
   @create(extent.tier, position, extent.end, label)

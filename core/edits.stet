@@ -6,7 +6,7 @@
 
 import ./change { Change }
 import ./layout { Layout }
-import ./meaning { is_moved }
+import ./meaning { is_child, is_cut, is_moved, is_split, must_cut }
 import ./queries
 import ./rules
 import ./span_set { Extent, SpanId }
@@ -69,20 +69,107 @@ pub fn remove(layout: Layout, span: Extent, orphans: Orphans, edit change: Chang
 // Cuts a span, its children that straddle the position, their children that do, and so on. Returns
 // the id of the span's second part.
 pub fn split(layout: Layout, span: Extent, position: Size, edit change: Change) -> SpanId {
-  second = change.cut(span, change.label(layout.spans, span.id), position)
-  var cut_by_tier = Map<Size, List<Extent>>()
-  cut_by_tier[span.tier] = [span]
-  for (tier, parent) in descendants(layout.tiers, span.tier) {
-    straddling = layout.spans.overlapping(tier, position, position)
-    children = straddling.filter(child => cut_by_tier[parent].any(it => it.contains(child)))
-    for child in children {
-      _ = change.cut(child, change.label(layout.spans, child.id), position)
-    }
+  require change.touched.is_empty() and change.next_id == layout.next_id
+  proved require layout.spans.has(span) and span.start < position < span.end
+  claim is_split(
+    it => layout.spans.has(it),
+    it => change.has(layout.spans, it),
+    layout.tiers,
+    span,
+    position,
+  )
 
-    cut_by_tier[tier] = children
+  wholes = [span] + straddling_descendants(layout, span, position)
+  prove every it: Extent {
+    wholes.has(it) == (it == span or is_reached(layout, span, position, wholes, it))
   }
 
-  second
+  second_ids = cut_all(layout, wholes, position, edit change)
+  prove every it: Extent {
+    if layout.spans.has(it) {
+      wholes.has(it) == must_cut(
+        was => layout.spans.has(was),
+        now => change.has(layout.spans, now),
+        layout.tiers,
+        span,
+        position,
+        it,
+      )
+    }
+  }
+
+  second_ids[0]
+}
+
+// Returns the ids of the second parts.
+fn cut_all(layout: Layout, wholes: [Extent], position: Size, edit change: Change) -> List<SpanId> {
+  proved require change.touched.is_empty() and change.next_id == layout.next_id
+  proved require every it in wholes { layout.spans.has(it) and it.start < position < it.end }
+  claim every it: Extent {
+    if layout.spans.has(it) { change.has(layout.spans, it) == not wholes.has(it) }
+  }
+
+  claim every whole in wholes { is_cut(it => change.has(layout.spans, it), whole, position) }
+
+  var second_ids = List<SpanId>()
+  for at, whole in wholes {
+    invariant second_ids.size == at and change.next_id >= layout.next_id
+    invariant every id in second_ids { layout.next_id <= Int(id) < change.next_id }
+    invariant every i in 0..at { change.written.has(Extent { ..wholes[i], end: position }) }
+    invariant every i in 0..at {
+      change.written.has(Extent { ..wholes[i], id: second_ids[i], start: position })
+    }
+
+    invariant every id in change.touched {
+      Int(id) >= layout.next_id or any i in 0..at { wholes[i].id == id }
+    }
+
+    second_ids.push(change.cut(whole, layout.spans.by_id[whole.id].label, position))
+  }
+
+  second_ids
+}
+
+fn straddling_descendants(layout: Layout, span: Extent, position: Size) -> List<Extent> {
+  claim every it: Extent {
+    result.has(it) == is_reached(layout, span, position, result, it)
+  }
+
+  var found = List<Extent>()
+  for index, tier in layout.tiers {
+    invariant every it: Extent {
+      found.has(it) == (it.tier < index and is_reached(layout, span, position, found, it))
+    }
+
+    parent = tier.parent else continue
+    straddling = layout.spans.overlapping(index, position, position)
+    children = straddling.filter(child => {
+      (span.tier == parent and span.contains(child))
+        or found.any(it => it.tier == parent and it.contains(child))
+    })
+
+    prove every it: Extent {
+      children.has(it) == (it.tier == index and is_reached(layout, span, position, found, it))
+    }
+
+    found.append(children)
+  }
+
+  found
+}
+
+// Whether a span straddles the position, and is a child of `top` or of one of the others.
+spec fn is_reached(
+  layout: Layout,
+  top: Extent,
+  position: Int,
+  others: [Extent],
+  span: Extent,
+) -> Bool {
+  layout.spans.has(span)
+    and span.start < position < span.end
+    and (is_child(layout.tiers, span, top)
+      or any other in others { is_child(layout.tiers, span, other) })
 }
 
 // Stretches `kept` over `other` and any tokens between them, and removes `other`.

@@ -9,11 +9,14 @@ import ./tier { Tier }
 pub type Layout {
   pub readonly tiers: List<Tier> = [],
   pub readonly spans: SpanSet = SpanSet.new(),
-  next_id: Int = 1,
+  pub readonly next_id: Int = 1,
 }
   // Every tier obeys its rule after every edit.
   claim obeys_all(it => @spans.has(it), @tiers)
-  claim every _, span in @spans.by_id { span.extent.tier < @tiers.size }
+  claim every id, span in @spans.by_id { span.extent.tier < @tiers.size and Int(id) < @next_id }
+  claim every index, tier in @tiers {
+    if tier.parent is some(parent) { parent < index and tier.rule.parent() == @tiers[parent].name }
+  }
 
 pub fn Layout.new() -> Layout { Layout {} }
 
@@ -22,6 +25,7 @@ pub fn Layout.new_change(self) -> Change { Change.new(@next_id) }
 // Makes the change, or else returns the rule that it would break.
 pub fn Layout.apply(edit self, change: Change) -> Violation? {
   require every _, span in change.written.by_id { span.extent.tier < @tiers.size }
+  require change.next_id >= @next_id
 
   // A change is made exactly when its outcome obeys the rules, and otherwise nothing changes.
   claim (result is none) == obeys_all(it => change.has(old @spans, it), @tiers)
@@ -40,6 +44,10 @@ pub fn Layout.apply(edit self, change: Change) -> Violation? {
 // Adds a tier along with its first spans, or else returns the rule that they would break.
 pub fn Layout.declare(edit self, take tier: Tier, change: Change) -> Violation? {
   require every _, span in change.written.by_id { span.extent.tier <= @tiers.size }
+  require change.next_id >= @next_id
+  require if tier.parent is some(parent) {
+    parent < @tiers.size and tier.rule.parent() == @tiers[parent].name
+  }
 
   if rules.find_on_new_tier(@tiers.size, tier, @spans, change) is some(violation) {
     return violation

@@ -1,7 +1,7 @@
 // What the tiers' rules and the edits mean, for the claims. Nothing here is compiled, and it calls
 // none of the code that it judges. `has` says which spans there are.
 
-import ./span_set { Extent, Labeled }
+import ./span_set { Extent, Labeled, SpanId }
 import ./tier { Tier }
 
 pub spec fn obeys_all(has: fn(Extent) -> Bool, tiers: [Tier]) -> Bool {
@@ -82,4 +82,49 @@ pub spec fn is_moved(was: Labeled?, now: Labeled?, origin: Int, target: Int) -> 
     and after.extent.start
       == (if before.extent.start == origin { target } else { before.extent.start })
     and after.extent.end == (if before.extent.end == origin { target } else { before.extent.end })
+}
+
+pub spec fn is_child(tiers: [Tier], child: Extent, parent: Extent) -> Bool {
+  tiers.get(child.tier) is some(tier) and tier.parent == parent.tier and is_inside(child, parent)
+}
+
+// Whether both parts of `whole` are there, and the first has its id.
+pub spec fn is_cut(has: fn(Extent) -> Bool, whole: Extent, position: Int) -> Bool {
+  whole.start < position < whole.end
+    and has(Extent { ..whole, end: position })
+    and any id: SpanId { has(Extent { ..whole, id, start: position }) }
+}
+
+// Whether the spans `now` are what splitting `span` makes of those that `were`.
+pub spec fn is_split(
+  were: fn(Extent) -> Bool,
+  now: fn(Extent) -> Bool,
+  tiers: [Tier],
+  span: Extent,
+  position: Int,
+) -> Bool {
+  every it: Extent {
+    if were(it) {
+      if must_cut(were, now, tiers, span, position, it) {
+        is_cut(now, it, position) and not now(it)
+      } else {
+        now(it)
+      }
+    }
+  }
+}
+
+// A split cuts the span itself, and each straddling child of a span that it cuts.
+pub spec fn must_cut(
+  were: fn(Extent) -> Bool,
+  now: fn(Extent) -> Bool,
+  tiers: [Tier],
+  span: Extent,
+  position: Int,
+  it: Extent,
+) -> Bool {
+  it == span
+    or (it.start < position < it.end and any parent: Extent {
+      were(parent) and not now(parent) and is_child(tiers, it, parent)
+    })
 }
