@@ -12,7 +12,7 @@ pub fn Extent.contains(self, other: Extent) -> Bool { @start <= other.start and 
 
 // Whether the span starts before `end` and ends after `start`. If those two are equal, that means
 // that it straddles the position.
-pub fn Extent.overlaps(self, start: Int, end: Int) -> Bool { @start < end and start < @end }
+pub spec fn Extent.overlaps(self, start: Int, end: Int) -> Bool { @start < end and start < @end }
 
 // Puts extents in reading order.
 pub fn sort_extents(edit extents: List<Extent>) {
