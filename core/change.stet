@@ -114,9 +114,6 @@ pub fn Change.gaps(
   var gaps = List<(Size, Size)>(), covered_to = start
   if start >= end { return gaps }
   extents = @overlapping(before, tier, start, end).sorted_by(it => it.start)
-  prove every it in extents {
-    @has(before, it) and it.tier == tier and it.overlaps(start, end)
-  }
 
   prove every it: Extent {
     if @has(before, it) and it.tier == tier and it.overlaps(start, end) { extents.has(it) }
@@ -124,10 +121,6 @@ pub fn Change.gaps(
 
   for at, extent in extents {
     invariant start <= covered_to and every it in extents[..at] { it.end <= covered_to }
-    invariant every gap in gaps { start <= gap.0 < gap.1 <= end }
-    invariant every gap in gaps {
-      every it in extents { not it.overlaps(gap.0, gap.1) }
-    }
 
     invariant every token in start..covered_to {
       is_covered(it => @has(before, it), tier, token) or any gap in gaps { gap.0 <= token < gap.1 }

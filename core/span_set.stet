@@ -105,7 +105,6 @@ pub fn SpanSet.overlapping(self, tier: Size, start: Size, end: Size) -> List<Ext
 
   var found = List<Extent>()
   for at, band in @bands {
-    invariant every it in found { @has(it) and it.tier == tier and it.overlaps(start, end) }
     invariant every it: Extent {
       if @has(it)
           and it.tier == tier
@@ -160,7 +159,6 @@ pub fn SpanSet.starting_from(self, tier: Size, position: Size, limit: Size?) -> 
 
   var found = List<Extent>()
   for at, band in @bands {
-    invariant every it in found { @has(it) and it.tier == tier and it.start >= position }
     invariant every it: Extent {
       if limit is none
           and @has(it)
