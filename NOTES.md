@@ -18,3 +18,18 @@
 5. Moving a boundary moves it for every span that uses it, on every tier, and moves nothing else.
 6. Splitting a span also splits each of its children, and theirs, that straddles the cut.
 7. A query returns all the spans that match, and no others.
+
+## Other rules that a user would notice
+- A span covers at least one token, so there are no point annotations.
+- An id is never used again, and means nothing to another sequence, unless that's a later copy.
+- A tier can't be removed or renamed, and its rule can't change.
+- Any span of a dividing tier whose label is "" counts as blank, even one that the user added or
+  relabeled. Its id may go when it gives way.
+- Blank spans only give way to `add` and to their parent's removal. They block a move or a join as
+  any span does, and two that touch aren't merged.
+- `add` never cuts a labeled span. It's refused if a new edge would fall inside a labeled span that
+  has to line up with it.
+- A boundary that's moved onto another becomes one with it. To move just one span's edge away, split
+  the span and remove a part, or add a span and join the two.
+- If several spans are in the way, the refusal names one. A span that a move would leave with no
+  tokens comes first, and otherwise the broken rule is that of the tier that was declared earliest.
