@@ -31,8 +31,9 @@ syllables "nana" at 2..7 is in the way: it would be left with no tokens
 ```
 demo/main.stet is a longer program, which draws its tiers after each edit.
 
-Tokens can be of any type. For a recording, `Sequence.new(List.filled(milliseconds, ()))` takes no
-memory for them. A span covers the tokens from `start` up to but not including `end`.
+Tokens can be of any type. For a recording, `Sequence.new(List.filled(milliseconds, ()))` takes a
+byte for each, or 3.6 MB an hour. A span covers the tokens from `start` up to but not including
+`end`.
 
 ## Rules
 | Rule | The tier's spans |

@@ -2,11 +2,37 @@
 
 import random { Rng }
 import tiers { Refusal, Rule, Sequence, Span, SpanId }
-import ./helpers { letters }
 import ./model { Model, holds, new_id, share_a_token }
 
-// This is long enough for spans to fall in two bands of the index.
+// The model goes through its tokens one by one, so it only has a few.
 const size = 24
+
+// Each of the model's tokens stands for a run of the sequence's, which may be very long. `marks`
+// holds the sequence's position for each of the model's.
+data Recording { text: Sequence<()>, marks: List<Int> }
+
+// A run is at most about 16 to the power `scale` tokens long. Most are within two tokens of a power
+// of 16, which is where a span moves to another band of the index.
+fn Recording.new(edit rng: Rng, scale: Int) -> Recording {
+  var marks: List<Int> = [0]
+  for at in 0..size {
+    power = 1 << (4 * rng.below(scale + 1))
+    length = pick(edit rng, [1, power - 2, power - 1, power, power + 1, rng.below(power)])
+    marks.push(marks[at] + if scale == 0 { 1 } else { max(length, 1) })
+  }
+
+  Recording { text: Sequence.new(List.filled(marks[size], ())), marks }
+}
+
+fn Recording.in_model(self, span: Span) -> Span {
+  start = @marks.find(span.start) else panic("no edit put an edge at {span.start}")
+  end = @marks.find(span.end) else panic("no edit put an edge at {span.end}")
+  Span { ..span, start, end }
+}
+
+fn Recording.all_in_model(self, spans: [Span]) -> List<Span> { spans.map(it => @in_model(it)) }
+
+fn Recording.get(self, id: SpanId) -> Span? { @in_model(try @text.get(id)) }
 
 type Edit =
   | declare(Text, Rule)
@@ -58,16 +84,16 @@ fn random_edit(edit rng: Rng, model: Model) -> Edit {
   }
 }
 
-fn perform(edit text: Sequence<Char>, step: Edit) {
+fn Recording.perform(edit self, step: Edit) {
   match step {
-    :declare(name, rule) => text.declare(name, rule)
-    :add(span) => _ = text.add(span.tier, span.start, span.end, span.label)
-    :relabel(span, label) => text.relabel(span.id, label)
-    :remove(span, false) => text.remove(span.id)
-    :remove(span, true) => text.remove_with_children(span.id)
-    :split(span, position) => _ = text.split(span.id, position)
-    :join(first, second) => text.join(first.id, second.id, "joined")
-    :move_boundary(origin, target) => text.move_boundary(origin, target)
+    :declare(name, rule) => @text.declare(name, rule)
+    :add(span) => _ = @text.add(span.tier, @marks[span.start], @marks[span.end], span.label)
+    :relabel(span, label) => @text.relabel(span.id, label)
+    :remove(span, false) => @text.remove(span.id)
+    :remove(span, true) => @text.remove_with_children(span.id)
+    :split(span, position) => _ = @text.split(span.id, @marks[position])
+    :join(first, second) => @text.join(first.id, second.id, "joined")
+    :move_boundary(origin, target) => @text.move_boundary(@marks[origin], @marks[target])
   }
 }
 
@@ -85,8 +111,9 @@ fn predict(edit model: Model, step: Edit) {
   }
 }
 
-fn snapshot(text: Sequence<Char>) -> Model {
-  Model { rules: Map.of_pairs(text.tiers()), spans: text.tiers().flat_map(it => text.spans(it.0)) }
+fn Recording.snapshot(self) -> Model {
+  spans = @text.tiers().flat_map(it => @text.spans(it.0))
+  Model { rules: Map.of_pairs(@text.tiers()), spans: @all_in_model(spans) }
 }
 
 // Hides the ids that are new, and the order, which the model doesn't predict.
@@ -95,38 +122,43 @@ fn comparable(spans: [Span], used_ids: Set<SpanId>) -> List<Span> {
   masked.sorted_by(it => (it.tier[..], it.start, it.end, it.label[..], Int(it.id)))
 }
 
-fn check_queries(text: Sequence<Char>, model: Model, span: Span, tier: Str, limit: Size) {
+fn Recording.check_queries(self, model: Model, span: Span, tier: Str, limit: Size) {
   all = model.on(tier)
   expect all == all.sorted_by(it => (it.start, it.end, Int(it.id)))
-  expect text.get(span.id) == span
-  expect text.spans_in(tier, span.start, span.end) == all.filter(it => share_a_token(it, span))
+  expect @get(span.id) == span
+  expect @text.tokens_of(span.id).size == @marks[span.end] - @marks[span.start]
+  expect @all_in_model(@text.spans_in(tier, @marks[span.start], @marks[span.end]))
+    == all.filter(it => share_a_token(it, span))
 
   others = all.filter(it => it != span)
-  expect text.containing(tier, span.id) == others.filter(it => holds(it, span))
-  expect text.inside(tier, span.id) == others.filter(it => holds(span, it))
-  expect text.overlapping(tier, span.id) == others.filter(it => share_a_token(it, span))
+  expect @all_in_model(@text.containing(tier, span.id)) == others.filter(it => holds(it, span))
+  expect @all_in_model(@text.inside(tier, span.id)) == others.filter(it => holds(span, it))
+  expect @all_in_model(@text.overlapping(tier, span.id))
+    == others.filter(it => share_a_token(it, span))
 
   later = others.filter(it => it.start >= span.end)
-  expect text.following(tier, span.id) == later
-  expect text.following(tier, span.id, limit) == later.first_items(limit)
+  expect @all_in_model(@text.following(tier, span.id)) == later
+  expect @all_in_model(@text.following(tier, span.id, limit)) == later.first_items(limit)
 }
 
-// Returns the sequence, and adds to `seen` the kinds of refusal that it met.
-fn run(seed: Int, edit seen: Set<Text>) -> Sequence<Char> {
-  var rng = random.new(u64(seed)), text = letters("x".repeat(size)), used_ids = Set<SpanId>()
+// Returns the recording, and adds to `seen` the kinds of refusal that it met.
+fn run(seed: Int, scale: Int, edit seen: Set<Text>) -> Recording {
+  var rng = random.new(u64(seed)), used_ids = Set<SpanId>()
+  var recording = Recording.new(edit rng, scale)
   for _ in 0..100 {
-    before = snapshot(text)
+    before = recording.snapshot()
     used_ids.extend(before.spans.map(it => it.id))
     step = random_edit(edit rng, before)
     var expected = copy before, refusal: Refusal? = none
     predict(edit expected, step)
-    perform(edit text, step) catch e { refusal = e }
+    recording.perform(step) catch e { refusal = e }
 
-    after = snapshot(text)
+    after = recording.snapshot()
     expect (refusal is none) == expected.obeys_rules()
     match refusal {
       none => expect comparable(after.spans, used_ids) == comparable(expected.spans, used_ids)
-      some(:blocked(obstacle, span)) => {
+      some(:blocked(obstacle, named)) => {
+        span = recording.in_model(named)
         expect after == before and before.spans.has(span)
         expect expected.is_to_blame(span.id, obstacle)
         seen.add(obstacle.name)
@@ -141,31 +173,42 @@ fn run(seed: Int, edit seen: Set<Text>) -> Sequence<Char> {
     }
 
     if rng.choice(after.spans) is some(span) {
-      check_queries(text, after, span, pick(edit rng, after.rules.keys()), rng.below(4))
+      recording.check_queries(after, span, pick(edit rng, after.rules.keys()), rng.below(4))
     }
   }
 
-  text
+  recording
 }
 
 test "edits, refusals and queries agree with the model" (seed: u32) {
   var seen = Set<Text>()
-  _ = run(seed, edit seen)
+  _ = run(seed, 0, edit seen)
+}
+
+// A token takes a byte. At the largest scale, a span can last for hours at a token a millisecond.
+type Scale = Int where 1 <= it <= 6
+
+test "they agree on the long spans of a recording too" (seed: u32, scale: Scale) {
+  var seen = Set<Text>()
+  _ = run(seed, scale, edit seen)
 }
 
 test "random edits meet every kind of obstacle" {
   var seen = Set<Text>()
-  for seed in 0..300 { _ = run(seed, edit seen) }
+  for seed in 0..300 { _ = run(seed, 0, edit seen) }
   expect seen.keys().sorted() == ["child", "collapse", "gap", "no_parent", "overlap", "parent"]
 }
 
 test "a sequence can be rebuilt from its tiers and spans" (seed: u32) {
-  var seen = Set<Text>(), rebuilt = letters("x".repeat(size))
-  text = run(seed, edit seen)
-  for (name, rule) in text.tiers() {
-    rebuilt.declare(name, rule)
-    for span in text.spans(name) { _ = rebuilt.add(name, span.start, span.end, span.label) }
+  var seen = Set<Text>()
+  recording = run(seed, each(0, 4), edit seen)
+  var text = Sequence.new(recording.text.tokens)
+  for (name, rule) in recording.text.tiers() {
+    text.declare(name, rule)
+    for span in recording.text.spans(name) { _ = text.add(name, span.start, span.end, span.label) }
   }
 
-  expect comparable(snapshot(rebuilt).spans, Set()) == comparable(snapshot(text).spans, Set())
+  rebuilt = Recording { ..recording, text }
+  expect comparable(rebuilt.snapshot().spans, Set())
+    == comparable(recording.snapshot().spans, Set())
 }
