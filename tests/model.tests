@@ -36,13 +36,13 @@ fn Model.is_overlapped(self, span: Span) -> Bool {
   @on(span.tier).count(it => share_a_token(it, span)) > 1
 }
 
-fn Model.has_gap(self, parent: Span) -> Bool {
-  for tier, rule in @rules {
-    if rule != :divides(parent.tier) { continue }
-    children = @on(tier).filter(it => holds(parent, it))
-    for token in parent.start..parent.end {
-      if not children.any(it => it.start <= token < it.end) { return true }
-    }
+fn Model.has_gap(self, parent: Span) -> Bool { @rules.any((tier, _) => @has_gap_on(tier, parent)) }
+
+fn Model.has_gap_on(self, tier: Str, parent: Span) -> Bool {
+  if @rules[tier] != :divides(parent.tier) { return false }
+  children = @on(tier).filter(it => holds(parent, it))
+  for token in parent.start..parent.end {
+    if not children.any(it => it.start <= token < it.end) { return true }
   }
 
   false
@@ -62,6 +62,23 @@ pub fn Model.is_to_blame(self, id: SpanId, obstacle: Obstacle) -> Bool {
     :child => @is_orphan(span) or @spans.any(parent => @breaks_out(span, parent))
     :parent => @spans.any(child => @breaks_out(child, span))
   }
+}
+
+// Whether a refusal is over a collapse, if there is one, or else over the rule of the earliest tier
+// whose rule is broken.
+pub fn Model.comes_first(self, span: Span, obstacle: Obstacle) -> Bool {
+  if @spans.any(it => it.start >= it.end) { return obstacle == :collapse }
+  tier = @rules.keys().first_where(it => @is_broken(it)) else return false
+  match obstacle {
+    :overlap | :child => span.tier == tier
+    :parent | :gap => span.tier == @parent_of(tier)
+    :collapse => false
+  }
+}
+
+fn Model.is_broken(self, tier: Str) -> Bool {
+  @on(tier).any(it => @is_orphan(it) or @is_overlapped(it))
+    or @spans.any(parent => @has_gap_on(tier, parent))
 }
 
 fn Model.breaks_out(self, child: Span, parent: Span) -> Bool {

@@ -84,17 +84,20 @@ fn random_edit(edit rng: Rng, model: Model) -> Edit {
   }
 }
 
-fn Recording.perform(edit self, step: Edit) {
+// Returns the id that `add` or `split` returns.
+fn Recording.perform(edit self, step: Edit) -> SpanId? {
   match step {
     :declare(name, rule) => @text.declare(name, rule)
-    :add(span) => _ = @text.add(span.tier, @marks[span.start], @marks[span.end], span.label)
+    :add(span) => return @text.add(span.tier, @marks[span.start], @marks[span.end], span.label)
     :relabel(span, label) => @text.relabel(span.id, label)
     :remove(span, false) => @text.remove(span.id)
     :remove(span, true) => @text.remove_with_children(span.id)
-    :split(span, position) => _ = @text.split(span.id, @marks[position])
+    :split(span, position) => return @text.split(span.id, @marks[position])
     :join(first, second) => @text.join(first.id, second.id, "joined")
     :move_boundary(origin, target) => @text.move_boundary(@marks[origin], @marks[target])
   }
+
+  none
 }
 
 fn predict(edit model: Model, step: Edit) {
@@ -120,6 +123,22 @@ fn Recording.snapshot(self) -> Model {
 fn comparable(spans: [Span], used_ids: Set<SpanId>) -> List<Span> {
   masked = spans.map(it => Span { ..it, id: if used_ids.has(it.id) { it.id } else { new_id } })
   masked.sorted_by(it => (it.tier[..], it.start, it.end, it.label[..], Int(it.id)))
+}
+
+fn Recording.check_ids(self, step: Edit, returned: SpanId?, used_ids: Set<SpanId>) {
+  if returned is some(id) {
+    expect used_ids.all(it => Int(it) < Int(id))
+    match step {
+      :add(span) => expect @get(id) == Span { ..span, id }
+      :split(span, position) => expect @get(id) == Span { ..span, id, start: position }
+      else => panic("no other edit returns an id")
+    }
+  }
+
+  // No two spans have the same id, and one that's gone can't be read.
+  spans = @snapshot().spans
+  expect spans.all(it => @get(it.id) == it)
+  expect used_ids.all(id => @get(id) == spans.first_where(it => it.id == id))
 }
 
 fn Recording.check_queries(self, model: Model, span: Span, tier: Str, limit: Size) {
@@ -151,8 +170,12 @@ fn run(seed: Int, scale: Int, edit seen: Set<Text>) -> Recording {
     step = random_edit(edit rng, before)
     var expected = copy before, refusal: Refusal? = none
     predict(edit expected, step)
-    recording.perform(step) catch e { refusal = e }
+    returned = recording.perform(step) catch e {
+      refusal = e
+      none
+    }
 
+    recording.check_ids(step, returned, used_ids)
     after = recording.snapshot()
     expect (refusal is none) == expected.obeys_rules()
     match refusal {
@@ -161,6 +184,7 @@ fn run(seed: Int, scale: Int, edit seen: Set<Text>) -> Recording {
         span = recording.in_model(named)
         expect after == before and before.spans.has(span)
         expect expected.is_to_blame(span.id, obstacle)
+        expect expected.comes_first(span, obstacle)
         seen.add(obstacle.name)
       }
       some(other) => {
