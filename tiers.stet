@@ -9,9 +9,11 @@ pub module
 import ./core/change { Change }
 import ./core/edits
 import ./core/layout { Layout }
-import ./core/meaning { is_moved, is_split }
+import ./core/meaning { collapses, is_moved, is_split, uses_boundary }
 import ./core/queries
-import ./core/report
+import ./core/refusal_proofs { move_is_judged }
+import ./core/refusals { can_move, is_move_refusal }
+import ./core/report { is_refusal_of }
 import ./core/span_set { Extent, Labeled }
 import ./core/tier { Tier }
 
@@ -126,9 +128,21 @@ pub fn Sequence.join(edit self, first: SpanId, second: SpanId, label: Str) fails
 // Moves the boundary at `origin` to `target`, for every span on every tier that starts or ends
 // there. If there's a boundary at `target` already, the two become one.
 pub fn Sequence.move_boundary(edit self, origin: Int, target: Int) fails Refusal {
+  spec before = old @layout
+
+  claim succeeds
+    == (0 <= origin <= @tokens.size
+      and 0 <= target <= @tokens.size
+      and uses_boundary(before.spans, origin)
+      and (every _, span in before.spans.by_id { not collapses(span.extent, origin, target) })
+      and can_move(before, origin, target))
+  claim if fails refusal {
+    is_move_refusal(before, @tokens.size, origin, target, refusal)
+  }
+
   claim if succeeds {
     every id: SpanId {
-      is_moved((old @layout).spans.by_id.get(id), @layout.spans.by_id.get(id), origin, target)
+      is_moved(before.spans.by_id.get(id), @layout.spans.by_id.get(id), origin, target)
     }
   }
 
@@ -140,6 +154,7 @@ pub fn Sequence.move_boundary(edit self, origin: Int, target: Int) fails Refusal
   }
 
   if change.touched.is_empty() { fail :no_boundary(origin) }
+  proof move_is_judged(@layout, change, origin, target)
   @commit(change)
 }
 
@@ -204,6 +219,17 @@ fn Sequence.check_range(self, start: Int, end: Int) fails Refusal {
 }
 
 fn Sequence.commit(edit self, change: Change) fails Refusal {
+  spec before = old @layout
+
+  claim succeeds == before.accepts(change)
+  claim if fails refusal {
+    is_refusal_of(before, change, refusal) and identical(self, old self)
+  }
+
+  claim if succeeds {
+    every id: SpanId { @layout.spans.by_id.get(id) == change.get(before.spans, id) }
+  }
+
   // allow(slow-guard): The loop is over the change, which is gone through anyway.
   if @layout.apply(change) is some(violation) { fail report.explain(@layout, violation) }
 }

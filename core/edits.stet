@@ -6,7 +6,7 @@
 
 import ./change { Change }
 import ./layout { Layout }
-import ./meaning { is_child, is_cut, is_moved, is_split, must_cut }
+import ./meaning { collapses, is_child, is_cut, is_moved, is_split, must_cut, uses_boundary }
 import ./queries
 import ./rules
 import ./span_set { Extent, SpanId }
@@ -188,10 +188,16 @@ pub fn join(layout: Layout, kept: Extent, other: Extent, label: Str, edit change
 // there is one, and the change is then incomplete.
 pub fn move_boundary(layout: Layout, origin: Size, target: Size, edit change: Change) -> Extent? {
   require change.touched.is_empty()
-  claim if result is none {
+  claim if result is some(span) {
+    layout.spans.has(span) and collapses(span, origin, target)
+  } else {
     every id: SpanId {
       is_moved(layout.spans.by_id.get(id), change.get(layout.spans, id), origin, target)
     }
+  }
+
+  claim if result is none {
+    change.touched.is_empty() == not uses_boundary(layout.spans, origin)
   }
 
   extents = using_boundary(layout, origin)

@@ -22,18 +22,26 @@ pub fn Layout.new() -> Layout { Layout {} }
 
 pub fn Layout.new_change(self) -> Change { Change.new(@next_id) }
 
+// Whether the spans would obey the rules after a change.
+pub spec fn Layout.accepts(self, change: Change) -> Bool {
+  opaque
+  obeys_all(it => change.has(@spans, it), @tiers)
+}
+
 // Makes the change, or else returns the rule that it would break.
 pub fn Layout.apply(edit self, change: Change) -> Violation? {
   require every _, span in change.written.by_id { span.extent.tier < @tiers.size }
   require change.next_id >= @next_id
 
   // A change is made exactly when its outcome obeys the rules, and otherwise nothing changes.
-  claim (result is none) == obeys_all(it => change.has(old @spans, it), @tiers)
+  claim (result is none) == (old self).accepts(change)
   claim if result is none {
     @tiers == old @tiers and every id: SpanId { @spans.by_id.get(id) == change.get(old @spans, id) }
   } else {
     identical(self, old self)
   }
+
+  claim if result is some(violation) { violation.is_real(@tiers, @spans, change) }
 
   if rules.find_violation(@tiers, @spans, change) is some(violation) { return violation }
   change.apply_to(edit @spans)

@@ -1,7 +1,7 @@
 // What the tiers' rules and the edits mean, for the claims. Nothing here is compiled, and it calls
 // none of the code that it judges. `has` says which spans there are.
 
-import ./span_set { Extent, Labeled, SpanId }
+import ./span_set { Extent, Labeled, SpanId, SpanSet }
 import ./tier { Tier }
 
 pub spec fn obeys_all(has: fn(Extent) -> Bool, tiers: [Tier]) -> Bool {
@@ -71,6 +71,65 @@ pub spec fn is_inside(inner: Extent, outer: Extent) -> Bool {
 
 pub spec fn crosses(child: Extent, parent: Extent) -> Bool {
   not are_apart(child, parent) and not is_inside(child, parent)
+}
+
+pub spec fn is_parent_tier(tiers: [Tier], parent: Int, child: Int) -> Bool {
+  0 <= child < tiers.size and tiers[child].parent is some(index) and index == parent
+}
+
+pub spec fn is_dividing(tiers: [Tier], tier: Int) -> Bool {
+  0 <= tier < tiers.size and tiers[tier].rule is :divides(_)
+}
+
+pub spec fn is_exclusive(tiers: [Tier], tier: Int) -> Bool {
+  0 <= tier < tiers.size and tiers[tier].rule is :disjoint | :within(_) | :divides(_)
+}
+
+// These four are the ways in which particular spans can break a rule.
+pub spec fn collide(tiers: [Tier], a: Extent, b: Extent) -> Bool {
+  a != b and a.tier == b.tier and is_exclusive(tiers, a.tier) and not are_apart(a, b)
+}
+
+pub spec fn is_orphan(has: fn(Extent) -> Bool, tiers: [Tier], child: Extent) -> Bool {
+  child.tier < tiers.size
+    and tiers[child.tier].parent is some(parent)
+    and not is_held(has, parent, child)
+}
+
+pub spec fn is_misaligned(tiers: [Tier], child: Extent, parent: Extent) -> Bool {
+  is_dividing(tiers, child.tier)
+    and is_parent_tier(tiers, parent.tier, child.tier)
+    and crosses(child, parent)
+}
+
+pub spec fn has_gap(has: fn(Extent) -> Bool, tiers: [Tier], parent: Extent, token: Int) -> Bool {
+  parent.start <= token < parent.end and any tier in 0..tiers.size {
+    is_dividing(tiers, tier)
+      and is_parent_tier(tiers, parent.tier, tier)
+      and not is_covered(has, tier, token)
+  }
+}
+
+pub spec fn uses_boundary(spans: SpanSet, position: Int) -> Bool {
+  any it: Extent {
+    spans.has(it) and (it.start == position or it.end == position)
+  }
+}
+
+spec fn moved_edge(edge: Int, origin: Int, target: Int) -> Int {
+  if edge == origin { target } else { edge }
+}
+
+pub spec fn collapses(span: Extent, origin: Int, target: Int) -> Bool {
+  moved_edge(span.start, origin, target) >= moved_edge(span.end, origin, target)
+}
+
+// Whether a span would be there if the boundary were moved, with no regard for the rules.
+pub spec fn is_moved_to(spans: SpanSet, origin: Int, target: Int, it: Extent) -> Bool {
+  spans.by_id.get(it.id) is some(was)
+    and it.tier == was.extent.tier
+    and it.start == moved_edge(was.extent.start, origin, target)
+    and it.end == moved_edge(was.extent.end, origin, target)
 }
 
 // Whether `now` is what moving a boundary makes of `was`. None stands for an id with no span.

@@ -1,6 +1,8 @@
 // What a user is told: spans with their tiers' names and their labels, and why an edit was refused.
 
+import ./change { Change }
 import ./layout { Layout }
+import ./meaning { are_apart, is_inside, is_parent_tier }
 import ./queries
 import ./rules { Violation }
 import ./span_set { Extent, SpanId }
@@ -54,7 +56,19 @@ pub Refusal is Shown {
   }
 }
 
+// Whether a user's copy of a span is true to the layout.
+pub spec fn is_shown(layout: Layout, span: Span) -> Bool {
+  layout.spans.by_id.get(span.id) is some(it)
+    and it.extent.tier < layout.tiers.size
+    and span.tier == layout.tiers[it.extent.tier].name
+    and span.start == it.extent.start
+    and span.end == it.extent.end
+    and span.label == it.label
+}
+
 pub fn describe(layout: Layout, id: SpanId) -> Span {
+  claim result.id == id and is_shown(layout, result)
+
   span = layout.spans.by_id.get(id) else panic("only a span that exists is described")
   extent = span.extent
   tier = layout.tiers[extent.tier].name
@@ -63,6 +77,8 @@ pub fn describe(layout: Layout, id: SpanId) -> Span {
 
 // Picks the span to blame for a violation, among those that were there before the edit.
 pub fn explain(layout: Layout, violation: Violation) -> Refusal {
+  claim is_explanation(layout, violation, result)
+
   match violation {
     :overlap(_, other) => :blocked(:overlap, describe(layout, other.id))
     :orphan(child) => explain_orphan(layout, child)
@@ -91,4 +107,53 @@ fn explain_orphan(layout: Layout, child: Extent) -> Refusal {
 
 fn is_unchanged(layout: Layout, extent: Extent) -> Bool {
   layout.spans.by_id.get(extent.id)?.extent == extent
+}
+
+// Whether a refusal explains a rule that the change really would break.
+pub spec fn is_refusal_of(layout: Layout, change: Change, refusal: Refusal) -> Bool {
+  opaque
+  any violation: Violation {
+    violation.is_real(layout.tiers, layout.spans, change)
+      and is_explanation(layout, violation, refusal)
+  }
+}
+
+// This only passes on what `explain` chose. core/refusals.stet says whether it chose well.
+pub spec fn is_explanation(layout: Layout, violation: Violation, refusal: Refusal) -> Bool {
+  match violation {
+    :overlap(_, other) => blames(layout, refusal, :overlap, other.id)
+    :orphan(child) | :crossing(child, _) if layout.spans.has(child) =>
+      blames(layout, refusal, :child, child.id)
+    :orphan(child) => blames_near_parent(layout, refusal, child)
+    :crossing(_, parent) => blames(layout, refusal, :parent, parent.id)
+    :gap(parent, _) => blames(layout, refusal, :gap, parent.id)
+  }
+}
+
+spec fn blames(layout: Layout, refusal: Refusal, obstacle: Obstacle, id: SpanId) -> Bool {
+  refusal is :blocked(reason, span)
+    and reason == obstacle
+    and span.id == id
+    and is_shown(layout, span)
+}
+
+spec fn blames_near_parent(layout: Layout, refusal: Refusal, child: Extent) -> Bool {
+  match refusal {
+    :blocked(:parent, span) => is_shown(layout, span)
+      and layout.spans.by_id.get(span.id) is some(parent)
+      and is_near_parent(layout, parent.extent, child)
+    :no_parent(name) => child.tier < layout.tiers.size
+      and layout.tiers[child.tier].rule.parent() == name
+      and every it: Extent { not is_near_parent(layout, it, child) }
+    else => false
+  }
+}
+
+spec fn is_near_parent(layout: Layout, parent: Extent, child: Extent) -> Bool {
+  layout.spans.has(parent)
+    and is_parent_tier(layout.tiers, parent.tier, child.tier)
+    and match layout.spans.by_id.get(child.id) {
+      some(was) => was.extent != parent and is_inside(was.extent, parent)
+      none => not are_apart(child, parent)
+    }
 }

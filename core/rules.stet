@@ -3,8 +3,8 @@
 
 import ./change { Change }
 import ./meaning {
-  covers, crosses, is_aligned, is_covered, is_disjoint, is_held, is_inside, lies_within, obeys,
-  obeys_all,
+  are_apart, collide, covers, crosses, has_gap, is_aligned, is_covered, is_disjoint, is_held,
+  is_inside, is_misaligned, is_orphan, lies_within, obeys, obeys_all,
 }
 import ./span_set { Extent, SpanSet }
 import ./tier { Tier }
@@ -18,6 +18,88 @@ pub type Violation =
   | crossing(child: Extent, parent: Extent)  // A dividing span straddles an edge of the parent.
   | gap(parent: Extent, position: Size)      // No dividing span covers this token of the parent.
 
+// Whether the spans that a violation names are there after the change, and break the rule that it
+// says.
+pub spec fn Violation.is_real(self, tiers: [Tier], before: SpanSet, change: Change) -> Bool {
+  match self {
+    :overlap(changed, other) =>
+      change.written.has(changed) and change.has(before, other) and collide(tiers, changed, other)
+    :orphan(child) =>
+      change.has(before, child) and is_orphan(it => change.has(before, it), tiers, child)
+    :crossing(child, parent) => change.has(before, child)
+      and change.has(before, parent)
+      and is_misaligned(tiers, child, parent)
+    :gap(parent, token) =>
+      change.has(before, parent) and has_gap(it => change.has(before, it), tiers, parent, token)
+  }
+}
+
+// The same for one tier, which may not have been declared yet.
+spec fn Violation.is_on(self, index: Int, tier: Tier, before: SpanSet, change: Change) -> Bool {
+  match self {
+    :overlap(_, _) => not tier.rule.may_overlap() and @is_overlap(index, before, change)
+    :orphan(_) => tier.parent is some(parent) and @is_orphan(index, parent, before, change)
+    :crossing(_, _) => tier.rule is :divides(_)
+      and tier.parent is some(parent)
+      and @is_crossing(index, parent, before, change)
+    :gap(_, _) => tier.rule is :divides(_)
+      and tier.parent is some(parent)
+      and @is_gap(index, parent, before, change)
+  }
+}
+
+spec fn Violation.is_overlap(self, tier: Int, before: SpanSet, change: Change) -> Bool {
+  self is :overlap(changed, other)
+    and change.written.has(changed)
+    and change.has(before, other)
+    and changed.tier == tier
+    and other.tier == tier
+    and changed != other
+    and not are_apart(changed, other)
+}
+
+spec fn Violation.is_orphan(
+  self,
+  tier: Int,
+  parent_tier: Int,
+  before: SpanSet,
+  change: Change,
+) -> Bool {
+  self is :orphan(child)
+    and change.has(before, child)
+    and child.tier == tier
+    and not is_held(it => change.has(before, it), parent_tier, child)
+}
+
+spec fn Violation.is_crossing(
+  self,
+  tier: Int,
+  parent_tier: Int,
+  before: SpanSet,
+  change: Change,
+) -> Bool {
+  self is :crossing(child, parent)
+    and change.has(before, child)
+    and change.has(before, parent)
+    and child.tier == tier
+    and parent.tier == parent_tier
+    and crosses(child, parent)
+}
+
+spec fn Violation.is_gap(
+  self,
+  tier: Int,
+  parent_tier: Int,
+  before: SpanSet,
+  change: Change,
+) -> Bool {
+  self is :gap(parent, token)
+    and change.has(before, parent)
+    and parent.tier == parent_tier
+    and parent.start <= token < parent.end
+    and not is_covered(it => change.has(before, it), tier, token)
+}
+
 // Parents are checked before their children, so the violation is the one nearest to its cause.
 pub fn find_violation(tiers: [Tier], before: SpanSet, change: Change) -> Violation? {
   claim if result is none and obeys_all(it => before.has(it), tiers) {
@@ -25,6 +107,7 @@ pub fn find_violation(tiers: [Tier], before: SpanSet, change: Change) -> Violati
   }
 
   claim if result is not none { not obeys_all(it => change.has(before, it), tiers) }
+  claim if result is some(found) { found.is_real(tiers, before, change) }
 
   for index, tier in tiers {
     if find_on_tier(index, tier, before, change) is some(found) { return found }
@@ -55,6 +138,7 @@ fn find_on_tier(index: Size, tier: Tier, before: SpanSet, change: Change) -> Vio
   }
 
   claim if result is not none { not obeys(it => change.has(before, it), index, tier) }
+  claim if result is some(found) { found.is_on(index, tier, before, change) }
 
   if tier.parent is some(parent) {
     if find_orphan(index, parent, before, change) is some(found) { return found }
@@ -73,6 +157,7 @@ fn find_overlap(tier: Size, before: SpanSet, change: Change) -> Violation? {
   }
 
   claim if result is not none { not is_disjoint(it => change.has(before, it), tier) }
+  claim if result is some(found) { found.is_overlap(tier, before, change) }
 
   for _, span in change.written.by_id {
     changed = span.extent
@@ -93,6 +178,8 @@ fn find_orphan(tier: Size, parent_tier: Size, before: SpanSet, change: Change) -
   claim if result is not none {
     not lies_within(it => change.has(before, it), tier, parent_tier)
   }
+
+  claim if result is some(found) { found.is_orphan(tier, parent_tier, before, change) }
 
   for _, span in change.written.by_id {
     child = span.extent
@@ -130,6 +217,8 @@ fn find_crossing(tier: Size, parent_tier: Size, before: SpanSet, change: Change)
   claim if result is not none {
     not is_aligned(it => change.has(before, it), tier, parent_tier)
   }
+
+  claim if result is some(found) { found.is_crossing(tier, parent_tier, before, change) }
 
   for _, span in change.written.by_id {
     changed = span.extent
@@ -181,6 +270,7 @@ fn find_gap(tier: Size, parent_tier: Size, before: SpanSet, change: Change) -> V
   }
 
   claim if result is not none { not covers(it => change.has(before, it), tier, parent_tier) }
+  claim if result is some(found) { found.is_gap(tier, parent_tier, before, change) }
 
   for _, span in change.written.by_id {
     if span.extent.tier != parent_tier { continue }
@@ -216,6 +306,7 @@ fn find_gap_in(
   }
 
   claim if result is not none { not covers(it => change.has(before, it), tier, parent_tier) }
+  claim if result is some(found) { found.is_gap(tier, parent_tier, before, change) }
 
   for (gap_start, gap_end) in change.gaps(before, tier, start, end) {
     if change.overlapping(before, parent_tier, gap_start, gap_end).first() is some(parent) {

@@ -1,0 +1,77 @@
+// When each edit may be refused, and what it then has to say, for the claims. Nothing here is
+// compiled, and it calls none of the code that it judges.
+
+import ./layout { Layout }
+import ./meaning {
+  collapses, collide, crosses, has_gap, is_misaligned, is_moved_to, is_orphan, is_parent_tier,
+  obeys_all, uses_boundary,
+}
+import ./report { Obstacle, Refusal, is_shown }
+import ./span_set { Extent, SpanId }
+import ./tier { Tier }
+
+pub spec fn is_move_refusal(
+  layout: Layout,
+  size: Int,
+  origin: Int,
+  target: Int,
+  refusal: Refusal,
+) -> Bool {
+  if not 0 <= origin <= size {
+    return refusal is :bad_position(position) and position == origin
+  }
+
+  if not 0 <= target <= size {
+    return refusal is :bad_position(position) and position == target
+  }
+
+  match refusal {
+    :no_boundary(position) => position == origin and not uses_boundary(layout.spans, origin)
+    :blocked(:collapse, span) => is_shown(layout, span)
+      and layout.spans.by_id.get(span.id) is some(it)
+      and collapses(it.extent, origin, target)
+    else => blocks_move(layout, origin, target, refusal)
+  }
+}
+
+// Whether the spans would obey the rules if the move were made.
+pub spec fn can_move(layout: Layout, origin: Int, target: Int) -> Bool {
+  opaque
+  obeys_all(it => is_moved_to(layout.spans, origin, target, it), layout.tiers)
+}
+
+// Whether, if the move were made, the span that's named would break a rule in the way that's said.
+pub spec fn blocks_move(layout: Layout, origin: Int, target: Int, refusal: Refusal) -> Bool {
+  opaque
+  refusal is :blocked(obstacle, span) and is_shown(layout, span) and any moved: Extent {
+    moved.id == span.id
+      and is_moved_to(layout.spans, origin, target, moved)
+      and is_in_the_way(
+        it => is_moved_to(layout.spans, origin, target, it),
+        layout.tiers,
+        obstacle,
+        moved,
+      )
+  }
+}
+
+pub spec fn is_in_the_way(
+  has: fn(Extent) -> Bool,
+  tiers: [Tier],
+  obstacle: Obstacle,
+  span: Extent,
+) -> Bool {
+  match obstacle {
+    :overlap => any other: Extent { has(other) and collide(tiers, span, other) }
+    :child => is_orphan(has, tiers, span)
+      or any parent: Extent { has(parent) and is_misaligned(tiers, span, parent) }
+    :parent => any child: Extent {
+      has(child)
+        and is_parent_tier(tiers, span.tier, child.tier)
+        and crosses(child, span)
+        and (is_orphan(has, tiers, child) or is_misaligned(tiers, child, span))
+    }
+    :gap => any token in span.start..span.end { has_gap(has, tiers, span, token) }
+    :collapse => false
+  }
+}
