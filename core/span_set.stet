@@ -14,6 +14,8 @@ pub fn Extent.contains(self, other: Extent) -> Bool { @start <= other.start and 
 // that it straddles the position.
 pub spec fn Extent.overlaps(self, start: Int, end: Int) -> Bool { @start < end and start < @end }
 
+pub spec fn has_no_repeats(extents: [Extent]) -> Bool { extents.all_distinct(it => it.id) }
+
 // Puts extents in reading order.
 pub fn sort_extents(edit extents: List<Extent>) {
   extents.sort_by(extent => (extent.start, extent.end, Int(extent.id)))
@@ -58,7 +60,7 @@ pub type SpanSet {
   index: SortedMap<IndexKey, ()> = SortedMap.new(),
   bands: List<Band> = [],
 }
-  claim @index.is_valid()
+  claim @index.is_valid() and @bands.all_distinct(band => band)
   claim every id, span in @by_id {
     span.extent.id == id and @index.has(key_of(span.extent)) and @bands.has(band_of(span.extent))
   }
@@ -98,6 +100,7 @@ pub fn SpanSet.remove(edit self, id: SpanId) {
 
 // Returns the tier's spans that start before `end` and end after `start`, in no particular order.
 pub fn SpanSet.overlapping(self, tier: Size, start: Size, end: Size) -> List<Extent> {
+  claim has_no_repeats(result)
   claim every it in result { @has(it) and it.tier == tier and it.overlaps(start, end) }
   claim every it: Extent {
     if @has(it) and it.tier == tier and it.overlaps(start, end) { result.has(it) }
@@ -105,6 +108,8 @@ pub fn SpanSet.overlapping(self, tier: Size, start: Size, end: Size) -> List<Ext
 
   var found = List<Extent>()
   for at, band in @bands {
+    invariant has_no_repeats(found)
+    invariant every it in found { @has(it) and @bands[..at].has(band_of(it)) }
     invariant every it: Extent {
       if @has(it)
           and it.tier == tier
@@ -121,8 +126,10 @@ pub fn SpanSet.overlapping(self, tier: Size, start: Size, end: Size) -> List<Ext
 }
 
 fn SpanSet.add_overlapping(self, band: Band, start: Size, end: Size, edit found: List<Extent>) {
+  proved require has_no_repeats(found) and every it in found { @has(it) and band_of(it) != band }
+  claim has_no_repeats(found)
   claim every it in found {
-    (old found).has(it) or (@has(it) and it.tier == band.tier and it.overlaps(start, end))
+    (old found).has(it) or (@has(it) and band_of(it) == band and it.overlaps(start, end))
   }
 
   claim every it in old found { found.has(it) }
@@ -133,8 +140,14 @@ fn SpanSet.add_overlapping(self, band: Band, start: Size, end: Size, edit found:
   for entry in @entries_in(band, start - band.reach, end) {
     invariant _rest.is_valid() and not _rest.is_reversed()
     invariant every left in _rest.entries() { @is_indexed(left.key, band, start - band.reach, end) }
+    invariant has_no_repeats(found)
+    invariant _rest.entries().all_distinct(left => left.key)
     invariant every it in found {
-      (old found).has(it) or (@has(it) and it.tier == band.tier and it.overlaps(start, end))
+      every left in _rest.entries() { left.key != key_of(it) }
+    }
+
+    invariant every it in found {
+      (old found).has(it) or (@has(it) and band_of(it) == band and it.overlaps(start, end))
     }
 
     invariant every it in old found { found.has(it) }
@@ -152,6 +165,7 @@ fn SpanSet.add_overlapping(self, band: Band, start: Size, end: Size, edit found:
 // Returns the tier's spans that start at or after a position, in no particular order. With a limit,
 // it leaves out some that can't be among the first `limit` in reading order.
 pub fn SpanSet.starting_from(self, tier: Size, position: Size, limit: Size?) -> List<Extent> {
+  claim has_no_repeats(result)
   claim every it in result { @has(it) and it.tier == tier and it.start >= position }
   claim every it: Extent {
     if limit is none and @has(it) and it.tier == tier and it.start >= position { result.has(it) }
@@ -159,6 +173,8 @@ pub fn SpanSet.starting_from(self, tier: Size, position: Size, limit: Size?) -> 
 
   var found = List<Extent>()
   for at, band in @bands {
+    invariant has_no_repeats(found)
+    invariant every it in found { @has(it) and @bands[..at].has(band_of(it)) }
     invariant every it: Extent {
       if limit is none
           and @has(it)
@@ -182,8 +198,10 @@ fn SpanSet.add_starting_from(
   limit: Size?,
   edit found: List<Extent>,
 ) {
+  proved require has_no_repeats(found) and every it in found { @has(it) and band_of(it) != band }
+  claim has_no_repeats(found)
   claim every it in found {
-    (old found).has(it) or (@has(it) and it.tier == band.tier and it.start >= position)
+    (old found).has(it) or (@has(it) and band_of(it) == band and it.start >= position)
   }
 
   claim every it in old found { found.has(it) }
@@ -197,8 +215,14 @@ fn SpanSet.add_starting_from(
       @is_indexed(left.key, band, position, Int.max_value())
     }
 
+    invariant has_no_repeats(found)
+    invariant _rest.entries().all_distinct(left => left.key)
     invariant every it in found {
-      (old found).has(it) or (@has(it) and it.tier == band.tier and it.start >= position)
+      every left in _rest.entries() { left.key != key_of(it) }
+    }
+
+    invariant every it in found {
+      (old found).has(it) or (@has(it) and band_of(it) == band and it.start >= position)
     }
 
     invariant every it in old found { found.has(it) }
@@ -217,6 +241,7 @@ fn SpanSet.add_starting_from(
 fn SpanSet.entries_in(self, band: Band, low: Int, high: Int) -> Iter<IndexKey, ()> {
   from self
   claim result.is_valid() and not result.is_reversed()
+  claim result.entries().all_distinct(entry => entry.key)
   claim every entry in result.entries() { @is_indexed(entry.key, band, low, high) }
   claim every it: Extent {
     if @has(it) and band_of(it) == band and low <= it.start < high {
@@ -230,6 +255,6 @@ fn SpanSet.entries_in(self, band: Band, low: Int, high: Int) -> Iter<IndexKey, (
 spec fn SpanSet.is_indexed(self, key: IndexKey, band: Band, low: Int, high: Int) -> Bool {
   @by_id.get(SpanId(key.4)) is some(span)
     and key_of(span.extent) == key
-    and key.0 == band.tier
+    and band_of(span.extent) == band
     and low <= key.2 < high
 }
