@@ -9,11 +9,11 @@ pub module
 import ./core/change { Change }
 import ./core/edits
 import ./core/layout { Layout }
-import ./core/meaning { collapses, is_moved, is_split, uses_boundary }
+import ./core/outcomes { collapses, is_moved, is_split, uses_boundary }
 import ./core/queries
 import ./core/refusal_proofs { move_is_judged }
 import ./core/refusals { can_move, is_move_refusal }
-import ./core/report { is_refusal_of }
+import ./core/report { is_refusal_of, is_shown }
 import ./core/span_set { Extent, Labeled }
 import ./core/tier { Tier }
 
@@ -89,15 +89,17 @@ pub fn Sequence.remove_with_children(edit self, id: SpanId) fails Refusal {
 // Splits a span in two at a position inside it, and with it every span under it that straddles the
 // position. Both parts keep the label. The first keeps the id, and the second's is returned.
 pub fn Sequence.split(edit self, id: SpanId, position: Int) -> SpanId fails Refusal {
-  claim if succeeds {
-    (old @layout).spans.by_id.get(id) is some(span)
-      and is_split(
-        it => (old @layout).spans.has(it),
-        it => @layout.spans.has(it),
-        @layout.tiers,
-        span.extent,
-        position,
-      )
+  spec before = old @layout
+
+  // No rule can be in the way of a split.
+  claim if before.spans.by_id.get(id) is some(span) {
+    if span.extent.start < position < span.extent.end {
+      succeeds and is_split(before, @layout.spans, span.extent, position, result)
+    } else {
+      fails :bad_cut(named, cut) and named.id == id and is_shown(before, named) and cut == position
+    }
+  } else {
+    fails :unknown_span(unknown) and unknown == id
   }
 
   extent = @find_span(id).extent
@@ -226,9 +228,7 @@ fn Sequence.commit(edit self, change: Change) fails Refusal {
     is_refusal_of(before, change, refusal) and identical(self, old self)
   }
 
-  claim if succeeds {
-    every id: SpanId { @layout.spans.by_id.get(id) == change.get(before.spans, id) }
-  }
+  claim if succeeds { change.makes(before.spans, @layout.spans) }
 
   // allow(slow-guard): The loop is over the change, which is gone through anyway.
   if @layout.apply(change) is some(violation) { fail report.explain(@layout, violation) }

@@ -23,6 +23,11 @@ pub spec fn Change.get(self, before: SpanSet, id: SpanId) -> Labeled? {
   if @touched.has(id) { @written.by_id.get(id) } else { before.by_id.get(id) }
 }
 
+// Whether `after` is what the change makes of the spans.
+pub spec fn Change.makes(self, before: SpanSet, after: SpanSet) -> Bool {
+  every id: SpanId { after.by_id.get(id) == @get(before, id) }
+}
+
 pub fn Change.new(next_id: Int) -> Change { Change { next_id } }
 
 pub fn Change.put(edit self, extent: Extent, take label: Text) {
@@ -46,8 +51,12 @@ pub fn Change.create(edit self, tier: Size, start: Size, end: Size, take label: 
 pub fn Change.cut(edit self, extent: Extent, label: Str, position: Size) -> SpanId {
   require extent.start < position < extent.end
   claim Int(result) == old @next_id and @next_id == old @next_id + 1
-  claim @written.has(Extent { ..extent, end: position })
-    and @written.has(Extent { ..extent, id: result, start: position })
+  claim @written.by_id.get(extent.id) is some(first)
+    and first.extent == Extent { ..extent, end: position }
+    and first.label == label
+  claim @written.by_id.get(result) is some(second)
+    and second.extent == Extent { ..extent, id: result, start: position }
+    and second.label == label
   claim every id: SpanId {
     id == extent.id
       or id == result

@@ -6,10 +6,11 @@
 
 import ./change { Change }
 import ./layout { Layout }
-import ./meaning { collapses, is_child, is_cut, is_moved, is_split, must_cut, uses_boundary }
+import ./outcomes { are_cut, are_reached, collapses, is_moved, is_reached, is_split, uses_boundary }
 import ./queries
 import ./rules
-import ./span_set { Extent, SpanId }
+import ./refusal_proofs { split_keeps_rules }
+import ./span_set { Extent, SpanId, SpanSet, has_no_repeats }
 import ./tier { descendants, dividers }
 
 // Covers the parent tier with fillers, on a dividing tier that's about to be declared.
@@ -71,30 +72,19 @@ pub fn remove(layout: Layout, span: Extent, orphans: Orphans, edit change: Chang
 pub fn split(layout: Layout, span: Extent, position: Size, edit change: Change) -> SpanId {
   require change.touched.is_empty() and change.next_id == layout.next_id
   proved require layout.spans.has(span) and span.start < position < span.end
-  claim is_split(
-    it => layout.spans.has(it),
-    it => change.has(layout.spans, it),
-    layout.tiers,
-    span,
-    position,
-  )
-
-  wholes = [span] + straddling_descendants(layout, span, position)
-  prove every it: Extent {
-    wholes.has(it) == (it == span or is_reached(layout, span, position, wholes, it))
+  claim layout.accepts(change)
+  claim every after: SpanSet {
+    if change.makes(layout.spans, after) { is_split(layout, after, span, position, result) }
   }
 
+  wholes = [span] + straddling_descendants(layout, span, position)
+  prove has_no_repeats(wholes)
+  prove are_reached(layout, span, position, wholes)
   second_ids = cut_all(layout, wholes, position, edit change)
-  prove every it: Extent {
-    if layout.spans.has(it) {
-      wholes.has(it) == must_cut(
-        was => layout.spans.has(was),
-        now => change.has(layout.spans, now),
-        layout.tiers,
-        span,
-        position,
-        it,
-      )
+  proof split_keeps_rules(layout, change, span, position, wholes)
+  prove every after: SpanSet {
+    if change.makes(layout.spans, after) {
+      are_cut(layout, it => after.by_id.get(it), wholes, position)
     }
   }
 
@@ -105,24 +95,16 @@ pub fn split(layout: Layout, span: Extent, position: Size, edit change: Change) 
 fn cut_all(layout: Layout, wholes: [Extent], position: Size, edit change: Change) -> List<SpanId> {
   proved require change.touched.is_empty() and change.next_id == layout.next_id
   proved require every it in wholes { layout.spans.has(it) and it.start < position < it.end }
-  claim every it: Extent {
-    if layout.spans.has(it) { change.has(layout.spans, it) == not wholes.has(it) }
-  }
-
-  claim every whole in wholes { is_cut(it => change.has(layout.spans, it), whole, position) }
+  proved require has_no_repeats(wholes)
+  claim every at, id in result { Int(id) == layout.next_id + at }
+  claim change.next_id == layout.next_id + wholes.size
+  claim are_cut(layout, it => change.get(layout.spans, it), wholes, position)
 
   var second_ids = List<SpanId>()
   for at, whole in wholes {
-    invariant second_ids.size == at and change.next_id >= layout.next_id
-    invariant every id in second_ids { layout.next_id <= Int(id) < change.next_id }
-    invariant every i in 0..at { change.written.has(Extent { ..wholes[i], end: position }) }
-    invariant every i in 0..at {
-      change.written.has(Extent { ..wholes[i], id: second_ids[i], start: position })
-    }
-
-    invariant every id in change.touched {
-      Int(id) >= layout.next_id or any i in 0..at { wholes[i].id == id }
-    }
+    invariant second_ids.size == at and change.next_id == layout.next_id + at
+    invariant every i, id in second_ids { Int(id) == layout.next_id + i }
+    invariant are_cut(layout, it => change.get(layout.spans, it), wholes[..at], position)
 
     second_ids.push(change.cut(whole, layout.spans.by_id[whole.id].label, position))
   }
@@ -131,12 +113,14 @@ fn cut_all(layout: Layout, wholes: [Extent], position: Size, edit change: Change
 }
 
 fn straddling_descendants(layout: Layout, span: Extent, position: Size) -> List<Extent> {
+  claim has_no_repeats(result) and every it in result { it.tier > span.tier }
   claim every it: Extent {
     result.has(it) == is_reached(layout, span, position, result, it)
   }
 
   var found = List<Extent>()
   for index, tier in layout.tiers {
+    invariant has_no_repeats(found) and every it in found { it.tier > span.tier }
     invariant every it: Extent {
       found.has(it) == (it.tier < index and is_reached(layout, span, position, found, it))
     }
@@ -156,20 +140,6 @@ fn straddling_descendants(layout: Layout, span: Extent, position: Size) -> List<
   }
 
   found
-}
-
-// Whether a span straddles the position, and is a child of `top` or of one of the others.
-spec fn is_reached(
-  layout: Layout,
-  top: Extent,
-  position: Int,
-  others: [Extent],
-  span: Extent,
-) -> Bool {
-  layout.spans.has(span)
-    and span.start < position < span.end
-    and (is_child(layout.tiers, span, top)
-      or any other in others { is_child(layout.tiers, span, other) })
 }
 
 // Stretches `kept` over `other` and any tokens between them, and removes `other`.

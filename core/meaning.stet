@@ -1,7 +1,7 @@
-// What the tiers' rules and the edits mean, for the claims. Nothing here is compiled, and it calls
+// What the tiers' rules mean, for the claims. Nothing here is compiled, and it calls
 // none of the code that it judges. `has` says which spans there are.
 
-import ./span_set { Extent, Labeled, SpanId, SpanSet }
+import ./span_set { Extent }
 import ./tier { Tier }
 
 pub spec fn obeys_all(has: fn(Extent) -> Bool, tiers: [Tier]) -> Bool {
@@ -85,6 +85,10 @@ pub spec fn is_exclusive(tiers: [Tier], tier: Int) -> Bool {
   0 <= tier < tiers.size and tiers[tier].rule is :disjoint | :within(_) | :divides(_)
 }
 
+pub spec fn is_child(tiers: [Tier], child: Extent, parent: Extent) -> Bool {
+  is_parent_tier(tiers, parent.tier, child.tier) and is_inside(child, parent)
+}
+
 // These four are the ways in which particular spans can break a rule.
 pub spec fn collide(tiers: [Tier], a: Extent, b: Extent) -> Bool {
   a != b and a.tier == b.tier and is_exclusive(tiers, a.tier) and not are_apart(a, b)
@@ -108,82 +112,4 @@ pub spec fn has_gap(has: fn(Extent) -> Bool, tiers: [Tier], parent: Extent, toke
       and is_parent_tier(tiers, parent.tier, tier)
       and not is_covered(has, tier, token)
   }
-}
-
-pub spec fn uses_boundary(spans: SpanSet, position: Int) -> Bool {
-  any it: Extent {
-    spans.has(it) and (it.start == position or it.end == position)
-  }
-}
-
-spec fn moved_edge(edge: Int, origin: Int, target: Int) -> Int {
-  if edge == origin { target } else { edge }
-}
-
-pub spec fn collapses(span: Extent, origin: Int, target: Int) -> Bool {
-  moved_edge(span.start, origin, target) >= moved_edge(span.end, origin, target)
-}
-
-// Whether a span would be there if the boundary were moved, with no regard for the rules.
-pub spec fn is_moved_to(spans: SpanSet, origin: Int, target: Int, it: Extent) -> Bool {
-  spans.by_id.get(it.id) is some(was)
-    and it.tier == was.extent.tier
-    and it.start == moved_edge(was.extent.start, origin, target)
-    and it.end == moved_edge(was.extent.end, origin, target)
-}
-
-// Whether `now` is what moving a boundary makes of `was`. None stands for an id with no span.
-pub spec fn is_moved(was: Labeled?, now: Labeled?, origin: Int, target: Int) -> Bool {
-  before = was else return now is none
-  after = now else return false
-  after.label == before.label
-    and after.extent.tier == before.extent.tier
-    and after.extent.start
-      == (if before.extent.start == origin { target } else { before.extent.start })
-    and after.extent.end == (if before.extent.end == origin { target } else { before.extent.end })
-}
-
-pub spec fn is_child(tiers: [Tier], child: Extent, parent: Extent) -> Bool {
-  tiers.get(child.tier) is some(tier) and tier.parent == parent.tier and is_inside(child, parent)
-}
-
-// Whether both parts of `whole` are there, and the first has its id.
-pub spec fn is_cut(has: fn(Extent) -> Bool, whole: Extent, position: Int) -> Bool {
-  whole.start < position < whole.end
-    and has(Extent { ..whole, end: position })
-    and any id: SpanId { has(Extent { ..whole, id, start: position }) }
-}
-
-// Whether the spans `now` are what splitting `span` makes of those that `were`.
-pub spec fn is_split(
-  were: fn(Extent) -> Bool,
-  now: fn(Extent) -> Bool,
-  tiers: [Tier],
-  span: Extent,
-  position: Int,
-) -> Bool {
-  every it: Extent {
-    if were(it) {
-      if must_cut(were, now, tiers, span, position, it) {
-        is_cut(now, it, position) and not now(it)
-      } else {
-        now(it)
-      }
-    }
-  }
-}
-
-// A split cuts the span itself, and each straddling child of a span that it cuts.
-pub spec fn must_cut(
-  were: fn(Extent) -> Bool,
-  now: fn(Extent) -> Bool,
-  tiers: [Tier],
-  span: Extent,
-  position: Int,
-  it: Extent,
-) -> Bool {
-  it == span
-    or (it.start < position < it.end and any parent: Extent {
-      were(parent) and not now(parent) and is_child(tiers, it, parent)
-    })
 }

@@ -2,10 +2,8 @@
 // compiled, and it calls none of the code that it judges.
 
 import ./layout { Layout }
-import ./meaning {
-  collapses, collide, crosses, has_gap, is_misaligned, is_moved_to, is_orphan, is_parent_tier,
-  obeys_all, uses_boundary,
-}
+import ./meaning { collide, crosses, has_gap, is_misaligned, is_orphan, is_parent_tier, obeys_all }
+import ./outcomes { collapses, is_moved_to, uses_boundary }
 import ./report { Obstacle, Refusal, is_shown }
 import ./span_set { Extent, SpanId }
 import ./tier { Tier }

@@ -1,0 +1,110 @@
+// What each edit does to the spans, for the claims. Nothing here is compiled, and it calls none of
+// the code that it judges.
+
+import ./layout { Layout }
+import ./meaning { is_child }
+import ./span_set { Extent, Labeled, SpanId, SpanSet, has_no_repeats }
+
+pub spec fn uses_boundary(spans: SpanSet, position: Int) -> Bool {
+  any it: Extent {
+    spans.has(it) and (it.start == position or it.end == position)
+  }
+}
+
+spec fn moved_edge(edge: Int, origin: Int, target: Int) -> Int {
+  if edge == origin { target } else { edge }
+}
+
+pub spec fn collapses(span: Extent, origin: Int, target: Int) -> Bool {
+  moved_edge(span.start, origin, target) >= moved_edge(span.end, origin, target)
+}
+
+// Whether a span would be there if the boundary were moved, with no regard for the rules.
+pub spec fn is_moved_to(spans: SpanSet, origin: Int, target: Int, it: Extent) -> Bool {
+  spans.by_id.get(it.id) is some(was)
+    and it.tier == was.extent.tier
+    and it.start == moved_edge(was.extent.start, origin, target)
+    and it.end == moved_edge(was.extent.end, origin, target)
+}
+
+// Whether `now` is what moving a boundary makes of `was`. None stands for an id with no span.
+pub spec fn is_moved(was: Labeled?, now: Labeled?, origin: Int, target: Int) -> Bool {
+  before = was else return now is none
+  after = now else return false
+  after.label == before.label
+    and after.extent.tier == before.extent.tier
+    and after.extent.start
+      == (if before.extent.start == origin { target } else { before.extent.start })
+    and after.extent.end == (if before.extent.end == origin { target } else { before.extent.end })
+}
+
+// A split cuts the span itself, and each straddling child of a span that it cuts.
+pub spec fn is_split(
+  before: Layout,
+  after: SpanSet,
+  span: Extent,
+  position: Int,
+  second: SpanId,
+) -> Bool {
+  opaque
+  Int(second) == before.next_id and any wholes: List<Extent> {
+    wholes.first() == span
+      and are_reached(before, span, position, wholes)
+      and are_cut(before, it => after.by_id.get(it), wholes, position)
+  }
+}
+
+pub spec fn are_reached(layout: Layout, span: Extent, position: Int, wholes: [Extent]) -> Bool {
+  has_no_repeats(wholes) and every it: Extent {
+    wholes.has(it) == (it == span or is_reached(layout, span, position, wholes, it))
+  }
+}
+
+// Whether a span straddles the position, and is a child of `top` or of one of the others.
+pub spec fn is_reached(
+  layout: Layout,
+  top: Extent,
+  position: Int,
+  others: [Extent],
+  span: Extent,
+) -> Bool {
+  layout.spans.has(span)
+    and span.start < position < span.end
+    and (is_child(layout.tiers, span, top)
+      or any other in others { is_child(layout.tiers, span, other) })
+}
+
+// Each of the wholes leaves its id to its first part, and its second takes the next id that's free.
+// Every other id has the span that it had, or still has none.
+pub spec fn are_cut(
+  before: Layout,
+  now: fn(SpanId) -> Labeled?,
+  wholes: [Extent],
+  position: Int,
+) -> Bool {
+  every id: SpanId {
+    if 0 <= Int(id) - before.next_id < wholes.size {
+      whole = wholes[Int(id) - before.next_id]
+      is_part(before, now(id), whole.id, position, whole.end)
+    } else if wholes.any(it => it.id == id) {
+      before.spans.by_id.get(id) is some(whole)
+        and is_part(before, now(id), id, whole.extent.start, position)
+    } else {
+      now(id) == before.spans.by_id.get(id)
+    }
+  }
+}
+
+// Whether there's a span from `start` to `end`, with the tier and the label that another had.
+pub spec fn is_part(before: Layout, span: Labeled?, whole: SpanId, start: Int, end: Int) -> Bool {
+  before.spans.by_id.get(whole) is some(was)
+    and is_span(span, was.extent.tier, start, end, was.label)
+}
+
+pub spec fn is_span(span: Labeled?, tier: Int, start: Int, end: Int, label: Str) -> Bool {
+  span is some(it)
+    and it.extent.tier == tier
+    and it.extent.start == start
+    and it.extent.end == end
+    and it.label == label
+}
