@@ -9,10 +9,10 @@ pub module
 import ./core/change { Change }
 import ./core/edits
 import ./core/layout { Layout }
-import ./core/outcomes { collapses, is_moved, is_split, uses_boundary }
+import ./core/outcomes { collapses, is_moved, is_relabeled, is_removed, is_split, uses_boundary }
 import ./core/queries
-import ./core/refusal_proofs { move_is_judged }
-import ./core/refusals { can_move, is_move_refusal }
+import ./core/refusal_proofs { move_is_judged, relabel_keeps_rules }
+import ./core/refusals { blocks_removal, can_move, is_move_refusal }
 import ./core/report { is_refusal_of, is_shown }
 import ./core/span_set { Extent, Labeled }
 import ./core/tier { Tier }
@@ -66,14 +66,31 @@ pub fn Sequence.add(edit self, tier_name: Str, start: Int, end: Int, label: Str)
 }
 
 pub fn Sequence.relabel(edit self, id: SpanId, label: Str) fails Refusal {
+  claim if (old @layout).spans.by_id.get(id) is some(span) {
+    succeeds and is_relabeled(old @layout, @layout.spans, span.extent, label)
+  } else {
+    fails :unknown_span(unknown) and unknown == id
+  }
+
   var change = @layout.new_change()
   change.put(@find_span(id).extent, label)
+  proof relabel_keeps_rules(@layout, change)
   @commit(change)
 }
 
 // Removes a span and the blank spans that divide it, unless that would leave another child with no
 // parent, or its own parent with a gap. To clear a span of a dividing tier, relabel it as "".
 pub fn Sequence.remove(edit self, id: SpanId) fails Refusal {
+  claim if (old @layout).spans.by_id.get(id) is some(span) {
+    if fails refusal {
+      blocks_removal(old @layout, span.extent, with_children: false, refusal)
+    } else {
+      is_removed(old @layout, @layout.spans, span.extent, with_children: false)
+    }
+  } else {
+    fails :unknown_span(unknown) and unknown == id
+  }
+
   var change = @layout.new_change()
   edits.remove(@layout, @find_span(id).extent, :fillers, edit change)
   @commit(change)
@@ -81,6 +98,16 @@ pub fn Sequence.remove(edit self, id: SpanId) fails Refusal {
 
 // Removes a span, and with it every span on the tiers below that would be left with no parent.
 pub fn Sequence.remove_with_children(edit self, id: SpanId) fails Refusal {
+  claim if (old @layout).spans.by_id.get(id) is some(span) {
+    if fails refusal {
+      blocks_removal(old @layout, span.extent, with_children: true, refusal)
+    } else {
+      is_removed(old @layout, @layout.spans, span.extent, with_children: true)
+    }
+  } else {
+    fails :unknown_span(unknown) and unknown == id
+  }
+
   var change = @layout.new_change()
   edits.remove(@layout, @find_span(id).extent, :all, edit change)
   @commit(change)

@@ -6,10 +6,16 @@
 
 import ./change { Change }
 import ./layout { Layout }
-import ./outcomes { are_cut, are_reached, collapses, is_moved, is_reached, is_split, uses_boundary }
+import ./meaning { is_blank, is_held, is_inside, is_orphan }
+import ./outcomes {
+  are_cut, are_reached, collapses, is_moved, is_reached, is_removed, is_split, is_taken,
+  uses_boundary,
+}
 import ./queries
+import ./refusal_proofs { orphans_lost_a_parent, removal_is_judged, split_keeps_rules }
+import ./refusals { blocks_removal }
+import ./report { Refusal, is_refusal_of }
 import ./rules
-import ./refusal_proofs { split_keeps_rules }
 import ./span_set { Extent, SpanId, SpanSet, has_no_repeats }
 import ./tier { descendants, dividers }
 
@@ -56,13 +62,107 @@ pub fn add(
 pub type Orphans = all | fillers
 
 pub fn remove(layout: Layout, span: Extent, orphans: Orphans, edit change: Change) {
+  proved require change.touched.is_empty() and layout.spans.has(span)
+  claim every after: SpanSet {
+    if change.makes(layout.spans, after) { is_removed(layout, after, span, orphans == :all) }
+  }
+
+  claim every refusal: Refusal {
+    if is_refusal_of(layout, change, refusal) {
+      blocks_removal(layout, span, orphans == :all, refusal)
+    }
+  }
+
   change.remove(span.id)
-  for (tier, parent) in descendants(layout.tiers, span.tier) {
-    for child in queries.inside(layout.spans, tier, span) {
-      may_go = orphans == :all or is_filler(layout, child, change)
-      if may_go and not rules.has_parent(child, parent, layout.spans, change) {
-        change.remove(child.id)
+  below = descendants(layout.tiers, span.tier)
+  for at, (tier, parent) in below {
+    invariant change.written.by_id.is_empty() and change.touched.has(span.id)
+    invariant every id in change.touched {
+      layout.spans.by_id.get(id) is some(it)
+        and is_inside(it.extent, span)
+        and (id == span.id or below[..at].any(done => done.0 == it.extent.tier))
+    }
+
+    invariant every id, it in layout.spans.by_id {
+      if below[..at].any(done => done.0 == it.extent.tier) {
+        change.touched.has(id)
+          == is_taken(layout, left => change.has(layout.spans, left), span, orphans == :all, it)
       }
+    }
+
+    spec earlier = change
+    proof orphans_lost_a_parent(layout, change)
+    prove parent < tier and span.tier < tier and every done in below[..at] { done.0 < tier }
+    remove_orphans(layout, span, tier, parent, orphans, edit change)
+    prove every it: Extent {
+      if it.tier < tier {
+        change.has(layout.spans, it) == earlier.has(layout.spans, it)
+      }
+    }
+
+    prove every it: Extent {
+      if it.tier <= tier {
+        is_orphan(left => change.has(layout.spans, left), layout.tiers, it)
+          == is_orphan(left => earlier.has(layout.spans, left), layout.tiers, it)
+      }
+    }
+
+    prove every id, it in layout.spans.by_id {
+      if it.extent.tier == tier {
+        change.touched.has(id)
+          == is_taken(layout, left => earlier.has(layout.spans, left), span, orphans == :all, it)
+      }
+    }
+  }
+
+  proof orphans_lost_a_parent(layout, change)
+  prove every it: Extent {
+    if layout.spans.has(it)
+        and is_orphan(left => change.has(layout.spans, left), layout.tiers, it) {
+      below.any(done => done.0 == it.tier)
+    }
+  }
+
+  proof removal_is_judged(layout, change, span, orphans == :all)
+}
+
+// Removes the spans of a tier that lay inside `span`, may go, and no longer have a parent.
+fn remove_orphans(
+  layout: Layout,
+  span: Extent,
+  tier: Size,
+  parent: Size,
+  orphans: Orphans,
+  edit change: Change,
+) {
+  proved require change.written.by_id.is_empty() and tier != parent and tier < layout.tiers.size
+  claim change.written.by_id.is_empty()
+  claim every id: SpanId {
+    change.touched.has(id)
+      == ((old change).touched.has(id)
+        or (layout.spans.by_id.get(id) is some(it)
+          and it.extent.tier == tier
+          and it.extent != span
+          and is_inside(it.extent, span)
+          and (orphans == :all or is_blank(layout.tiers, it))
+          and not is_held(left => (old change).has(layout.spans, left), parent, it.extent)))
+  }
+
+  children = queries.inside(layout.spans, tier, span)
+  for at, child in children {
+    invariant change.written.by_id.is_empty()
+    invariant every id: SpanId {
+      change.touched.has(id)
+        == ((old change).touched.has(id)
+          or (layout.spans.by_id.get(id) is some(it)
+            and children[..at].has(it.extent)
+            and (orphans == :all or is_blank(layout.tiers, it))
+            and not is_held(left => (old change).has(layout.spans, left), parent, it.extent)))
+    }
+
+    may_go = orphans == :all or is_filler(layout, child, change)
+    if may_go and not rules.has_parent(child, parent, layout.spans, change) {
+      change.remove(child.id)
     }
   }
 }

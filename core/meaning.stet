@@ -1,7 +1,7 @@
 // What the tiers' rules mean, for the claims. Nothing here is compiled, and it calls
 // none of the code that it judges. `has` says which spans there are.
 
-import ./span_set { Extent }
+import ./span_set { Extent, Labeled }
 import ./tier { Tier }
 
 pub spec fn obeys_all(has: fn(Extent) -> Bool, tiers: [Tier]) -> Bool {
@@ -112,4 +112,19 @@ pub spec fn has_gap(has: fn(Extent) -> Bool, tiers: [Tier], parent: Extent, toke
       and is_parent_tier(tiers, parent.tier, tier)
       and not is_covered(has, tier, token)
   }
+}
+
+// Whether a tier divides `top`, or divides one that does, and so on.
+pub spec fn is_divider(tiers: [Tier], tier: Int, top: Int) -> Bool {
+  decreases tier
+  claim if result { top < tier }
+
+  is_dividing(tiers, tier)
+    and tiers[tier].parent is some(parent)
+    and parent < tier
+    and (parent == top or is_divider(tiers, parent, top))
+}
+
+pub spec fn is_blank(tiers: [Tier], span: Labeled) -> Bool {
+  is_dividing(tiers, span.extent.tier) and span.label == ""
 }

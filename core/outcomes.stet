@@ -2,7 +2,7 @@
 // the code that it judges.
 
 import ./layout { Layout }
-import ./meaning { is_child }
+import ./meaning { is_blank, is_child, is_orphan }
 import ./span_set { Extent, Labeled, SpanId, SpanSet, has_no_repeats }
 
 pub spec fn uses_boundary(spans: SpanSet, position: Int) -> Bool {
@@ -107,4 +107,36 @@ pub spec fn is_span(span: Labeled?, tier: Int, start: Int, end: Int, label: Str)
     and it.extent.start == start
     and it.extent.end == end
     and it.label == label
+}
+
+pub spec fn is_relabeled(before: Layout, after: SpanSet, span: Extent, label: Str) -> Bool {
+  is_span(after.by_id.get(span.id), span.tier, span.start, span.end, label) and every id: SpanId {
+    id == span.id or after.by_id.get(id) == before.spans.by_id.get(id)
+  }
+}
+
+// A removal takes the span, and the blank spans that it leaves with no parent. `with_children`, it
+// takes the labeled ones too.
+pub spec fn is_removed(before: Layout, after: SpanSet, span: Extent, with_children: Bool) -> Bool {
+  opaque
+  every id: SpanId {
+    if before.spans.by_id.get(id) is some(was)
+        and not is_taken(before, it => after.has(it), span, with_children, was) {
+      after.by_id.get(id) == was
+    } else {
+      not after.by_id.has(id)
+    }
+  }
+}
+
+pub spec fn is_taken(
+  before: Layout,
+  is_left: fn(Extent) -> Bool,
+  span: Extent,
+  with_children: Bool,
+  it: Labeled,
+) -> Bool {
+  it.extent == span
+    or ((with_children or is_blank(before.tiers, it))
+      and is_orphan(is_left, before.tiers, it.extent))
 }

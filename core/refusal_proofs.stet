@@ -3,14 +3,15 @@
 import ./change { Change }
 import ./layout { Layout }
 import ./meaning {
-  crosses, has_gap, is_orphan, is_held, is_inside, is_covered, is_disjoint, lies_within, is_aligned,
-  covers, obeys, is_parent_tier, is_dividing, is_exclusive,
+  collide, covers, crosses, has_gap, is_aligned, is_child, is_covered, is_disjoint, is_divider,
+  is_dividing, is_exclusive, is_held, is_inside, is_misaligned, is_orphan, is_parent_tier,
+  lies_within, obeys,
 }
-import ./outcomes { are_cut, are_reached, is_moved, is_moved_to }
-import ./refusals { blocks_move, can_move, is_in_the_way }
-import ./report { Refusal, is_explanation, is_refusal_of, is_shown }
+import ./outcomes { are_cut, are_reached, is_moved, is_moved_to, is_removed, is_taken }
+import ./refusals { blocks_move, blocks_removal, can_move, depends_on, is_in_the_way }
+import ./report { Refusal, is_explanation, is_refusal_of }
 import ./rules { Violation }
-import ./span_set { Extent, SpanId }
+import ./span_set { Extent, SpanId, SpanSet }
 
 pub proof fn move_is_judged(layout: Layout, change: Change, origin: Int, target: Int) {
   require every id: SpanId {
@@ -192,4 +193,165 @@ spec fn is_piece(layout: Layout, position: Int, wholes: [Extent], it: Extent) ->
       and ((it.id == whole.id and it.start == whole.start and it.end == position)
         or (Int(it.id) == layout.next_id + at and it.start == position and it.end == whole.end))
   }
+}
+
+pub proof fn relabel_keeps_rules(layout: Layout, change: Change) {
+  require every it: Extent { change.has(layout.spans, it) == layout.spans.has(it) }
+  claim layout.accepts(change)
+}
+
+// The rules that the layout obeys, in terms of single spans.
+spec fn is_sound(layout: Layout) -> Bool {
+  (every a: Extent, b: Extent {
+    if layout.spans.has(a) and layout.spans.has(b) {
+      not collide(layout.tiers, a, b) and not is_misaligned(layout.tiers, a, b)
+    }
+  })
+    and (every it: Extent {
+      if layout.spans.has(it) {
+        not is_orphan(other => layout.spans.has(other), layout.tiers, it)
+      }
+    })
+    and every it: Extent, tier: Size, token: Size {
+      if layout.spans.has(it)
+          and is_dividing(layout.tiers, tier)
+          and is_parent_tier(layout.tiers, it.tier, tier)
+          and it.start <= token < it.end {
+        is_covered(other => layout.spans.has(other), tier, token)
+      }
+    }
+}
+
+proof fn layout_is_sound(layout: Layout) { claim is_sound(layout) }
+
+spec fn plans_removal(layout: Layout, change: Change, span: Extent, with_children: Bool) -> Bool {
+  layout.spans.has(span)
+    and change.written.by_id.is_empty()
+    and every id, it in layout.spans.by_id {
+      change.touched.has(id)
+        == is_taken(layout, left => change.has(layout.spans, left), span, with_children, it)
+    }
+}
+
+pub proof fn removal_is_judged(layout: Layout, change: Change, span: Extent, with_children: Bool) {
+  require plans_removal(layout, change, span, with_children)
+  claim every after: SpanSet {
+    if change.makes(layout.spans, after) { is_removed(layout, after, span, with_children) }
+  } by {
+    prove every it: Extent { after.has(it) == change.has(layout.spans, it) }
+  }
+
+  claim every refusal: Refusal {
+    if is_refusal_of(layout, change, refusal) {
+      blocks_removal(layout, span, with_children, refusal)
+    }
+  }
+
+  prove every violation: Violation, refusal: Refusal {
+    if violation.is_real(layout.tiers, layout.spans, change)
+        and is_explanation(layout, violation, refusal) {
+      blocks_removal(layout, span, with_children, refusal)
+    }
+  } by {
+    removal_is_blocked(layout, change, span, with_children, violation, refusal)
+  }
+}
+
+proof fn removal_is_blocked(
+  layout: Layout,
+  change: Change,
+  span: Extent,
+  with_children: Bool,
+  violation: Violation,
+  refusal: Refusal,
+) {
+  require plans_removal(layout, change, span, with_children)
+  require violation.is_real(layout.tiers, layout.spans, change)
+    and is_explanation(layout, violation, refusal)
+  claim blocks_removal(layout, span, with_children, refusal)
+
+  layout_is_sound(layout)
+  match violation {
+    :orphan(child) => {
+      prove not with_children
+      orphan_depends(layout, change, span, child)
+    }
+    :gap(parent, token) => {
+      prove every it: Extent {
+        if layout.spans.has(it)
+            and is_dividing(layout.tiers, it.tier)
+            and is_parent_tier(layout.tiers, parent.tier, it.tier)
+            and it.start <= token < it.end {
+          is_child(layout.tiers, it, parent) and (it == span or change.has(layout.spans, it))
+        }
+      }
+
+      prove is_dividing(layout.tiers, span.tier) and is_child(layout.tiers, span, parent)
+    }
+    else => { prove false }
+  }
+}
+
+proof fn orphan_depends(layout: Layout, change: Change, span: Extent, child: Extent) {
+  decreases child.tier
+  require plans_removal(layout, change, span, false)
+  require layout.spans.has(child)
+    and is_orphan(it => change.has(layout.spans, it), layout.tiers, child)
+  claim depends_on(layout, child, span)
+
+  layout_is_sound(layout)
+  prove every parent: Extent {
+    if layout.spans.has(parent) and is_child(layout.tiers, child, parent) {
+      depends_on(layout, child, span)
+    }
+  } by {
+    prove change.touched.has(parent.id)
+    if parent != span {
+      orphan_depends(layout, change, span, parent)
+      prove is_divider(layout.tiers, parent.tier, span.tier)
+      prove every other: Extent {
+        if layout.spans.has(other) and other.tier == span.tier { not crosses(parent, other) }
+      } by {
+        dividers_are_aligned(layout, parent, other)
+      }
+    } else {
+      prove every other: Extent {
+        if layout.spans.has(other) and other.tier == span.tier and other != span {
+          change.has(layout.spans, other)
+        }
+      } by {
+        if not change.has(layout.spans, other) { orphan_depends(layout, change, span, other) }
+      }
+    }
+  }
+}
+
+proof fn dividers_are_aligned(layout: Layout, part: Extent, top: Extent) {
+  decreases part.tier
+  require layout.spans.has(part)
+    and layout.spans.has(top)
+    and is_divider(layout.tiers, part.tier, top.tier)
+  claim not crosses(part, top)
+
+  layout_is_sound(layout)
+  prove every parent: Extent {
+    if layout.spans.has(parent) and is_child(layout.tiers, part, parent) { not crosses(part, top) }
+  } by {
+    if parent.tier != top.tier { dividers_are_aligned(layout, parent, top) }
+  }
+}
+
+pub proof fn orphans_lost_a_parent(layout: Layout, change: Change) {
+  claim every child: Extent {
+    if layout.spans.has(child)
+        and is_orphan(it => change.has(layout.spans, it), layout.tiers, child) {
+      any parent: Extent {
+        layout.spans.has(parent)
+          and change.touched.has(parent.id)
+          and is_child(layout.tiers, child, parent)
+      }
+    }
+  }
+
+  layout_is_sound(layout)
 }

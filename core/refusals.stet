@@ -2,10 +2,13 @@
 // compiled, and it calls none of the code that it judges.
 
 import ./layout { Layout }
-import ./meaning { collide, crosses, has_gap, is_misaligned, is_orphan, is_parent_tier, obeys_all }
+import ./meaning {
+  collide, crosses, has_gap, is_blank, is_child, is_divider, is_dividing, is_inside, is_misaligned,
+  is_orphan, is_parent_tier, obeys_all,
+}
 import ./outcomes { collapses, is_moved_to, uses_boundary }
 import ./report { Obstacle, Refusal, is_shown }
-import ./span_set { Extent, SpanId }
+import ./span_set { Extent }
 import ./tier { Tier }
 
 pub spec fn is_move_refusal(
@@ -72,4 +75,35 @@ pub spec fn is_in_the_way(
     :gap => any token in span.start..span.end { has_gap(has, tiers, span, token) }
     :collapse => false
   }
+}
+
+// A span of a dividing tier would leave a gap in its parent. Any other is only kept by a child that
+// isn't going with it.
+pub spec fn blocks_removal(
+  layout: Layout,
+  span: Extent,
+  with_children: Bool,
+  refusal: Refusal,
+) -> Bool {
+  opaque
+  :blocked(obstacle, named) = refusal else return false
+  it = layout.spans.by_id.get(named.id) else return false
+  is_shown(layout, named) and match obstacle {
+    :gap => is_dividing(layout.tiers, span.tier) and is_child(layout.tiers, span, it.extent)
+    :child =>
+      not with_children and not is_blank(layout.tiers, it) and depends_on(layout, it.extent, span)
+    else => false
+  }
+}
+
+// Whether a child's only parent is the span, or a part of it that no other span shares.
+pub spec fn depends_on(layout: Layout, child: Extent, span: Extent) -> Bool {
+  child.tier < layout.tiers.size
+    and layout.tiers[child.tier].parent is some(parent)
+    and (parent == span.tier or is_divider(layout.tiers, parent, span.tier))
+    and every other: Extent {
+      if layout.spans.has(other) and other.tier == span.tier {
+        is_inside(child, other) == (other == span)
+      }
+    }
 }

@@ -26,10 +26,44 @@ pub fn Rule.is_dividing(self) -> Bool { self is :divides(_) }
 pub data Tier { name: Text, rule: Rule, parent: Size? }
   where (parent is none) == (rule is :overlapping | :disjoint)
 
+spec fn are_in_order(tiers: [Tier]) -> Bool {
+  every index, tier in tiers {
+    if tier.parent is some(parent) { parent < index }
+  }
+}
+
 // Returns the tiers under `top`, each with its parent's index. A parent comes before its children.
 pub fn descendants(tiers: [Tier], top: Size) -> List<(Size, Size)> {
+  proved require are_in_order(tiers)
+  claim every it in result {
+    it.0 < tiers.size and top < it.0 and tiers[it.0].parent == it.1
+  }
+
+  claim every j in 0..result.size {
+    every i in 0..j { result[i].0 < result[j].0 }
+  }
+
+  claim every index, tier in tiers {
+    if tier.parent is some(parent) and (parent == top or result.any(it => it.0 == parent)) {
+      result.has((index, parent))
+    }
+  }
+
   var found = List<(Size, Size)>()
   for index, tier in tiers {
+    invariant every it in found { top < it.0 < index and tiers[it.0].parent == it.1 }
+    invariant every j in 0..found.size {
+      every i in 0..j { found[i].0 < found[j].0 }
+    }
+
+    invariant every done in 0..index {
+      if tiers[done].parent is some(above)
+          and above < done
+          and (above == top or found.any(it => it.0 == above)) {
+        found.has((done, above))
+      }
+    }
+
     parent = tier.parent else continue
     if parent == top or found.any(it => it.0 == parent) { found.push((index, parent)) }
   }
