@@ -9,9 +9,10 @@ pub module
 import ./core/change { Change }
 import ./core/edits
 import ./core/layout { Layout }
+import ./core/lemmas/moving { move_is_judged }
+import ./core/lemmas/sound { relabel_keeps_rules }
 import ./core/outcomes { collapses, is_moved, is_relabeled, is_removed, is_split, uses_boundary }
 import ./core/queries
-import ./core/refusal_proofs { move_is_judged, relabel_keeps_rules }
 import ./core/refusals { blocks_removal, can_move, is_move_refusal }
 import ./core/report { is_refusal_of, is_shown }
 import ./core/span_set { Extent, Labeled }

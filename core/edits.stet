@@ -6,13 +6,15 @@
 
 import ./change { Change }
 import ./layout { Layout }
+import ./lemmas/removing { removal_is_judged }
+import ./lemmas/sound { orphans_lost_a_parent }
+import ./lemmas/splitting { split_keeps_rules }
 import ./meaning { is_blank, is_held, is_inside, is_orphan }
 import ./outcomes {
   are_cut, are_reached, collapses, is_moved, is_reached, is_removed, is_split, is_taken,
   uses_boundary,
 }
 import ./queries
-import ./refusal_proofs { orphans_lost_a_parent, removal_is_judged, split_keeps_rules }
 import ./refusals { blocks_removal }
 import ./report { Refusal, is_refusal_of }
 import ./rules

@@ -1,0 +1,113 @@
+// Takes a removal from its plan to its outcome, and to the span that its refusal names.
+
+import ../change { Change }
+import ../layout { Layout }
+import ../meaning { crosses, is_child, is_divider, is_dividing, is_orphan, is_parent_tier }
+import ../outcomes { is_removed, is_taken }
+import ../refusals { blocks_removal, depends_on }
+import ../report { Refusal, is_explanation, is_refusal_of }
+import ../rules { Violation }
+import ../span_set { Extent, SpanSet }
+import ./sound { dividers_are_aligned, layout_is_sound }
+
+spec fn plans_removal(layout: Layout, change: Change, span: Extent, with_children: Bool) -> Bool {
+  layout.spans.has(span)
+    and change.written.by_id.is_empty()
+    and every id, it in layout.spans.by_id {
+      change.touched.has(id)
+        == is_taken(layout, left => change.has(layout.spans, left), span, with_children, it)
+    }
+}
+
+pub proof fn removal_is_judged(layout: Layout, change: Change, span: Extent, with_children: Bool) {
+  require plans_removal(layout, change, span, with_children)
+  claim every after: SpanSet {
+    if change.makes(layout.spans, after) { is_removed(layout, after, span, with_children) }
+  } by {
+    prove every it: Extent { after.has(it) == change.has(layout.spans, it) }
+  }
+
+  claim every refusal: Refusal {
+    if is_refusal_of(layout, change, refusal) {
+      blocks_removal(layout, span, with_children, refusal)
+    }
+  }
+
+  prove every violation: Violation, refusal: Refusal {
+    if violation.is_real(layout.tiers, layout.spans, change)
+        and is_explanation(layout, violation, refusal) {
+      blocks_removal(layout, span, with_children, refusal)
+    }
+  } by {
+    removal_is_blocked(layout, change, span, with_children, violation, refusal)
+  }
+}
+
+proof fn removal_is_blocked(
+  layout: Layout,
+  change: Change,
+  span: Extent,
+  with_children: Bool,
+  violation: Violation,
+  refusal: Refusal,
+) {
+  require plans_removal(layout, change, span, with_children)
+  require violation.is_real(layout.tiers, layout.spans, change)
+    and is_explanation(layout, violation, refusal)
+  claim blocks_removal(layout, span, with_children, refusal)
+
+  layout_is_sound(layout)
+  match violation {
+    :orphan(child) => {
+      prove not with_children
+      orphan_depends(layout, change, span, child)
+    }
+    :gap(parent, token) => {
+      prove every it: Extent {
+        if layout.spans.has(it)
+            and is_dividing(layout.tiers, it.tier)
+            and is_parent_tier(layout.tiers, parent.tier, it.tier)
+            and it.start <= token < it.end {
+          is_child(layout.tiers, it, parent) and (it == span or change.has(layout.spans, it))
+        }
+      }
+
+      prove is_dividing(layout.tiers, span.tier) and is_child(layout.tiers, span, parent)
+    }
+    else => { prove false }
+  }
+}
+
+proof fn orphan_depends(layout: Layout, change: Change, span: Extent, child: Extent) {
+  decreases child.tier
+  require plans_removal(layout, change, span, false)
+  require layout.spans.has(child)
+    and is_orphan(it => change.has(layout.spans, it), layout.tiers, child)
+  claim depends_on(layout, child, span)
+
+  layout_is_sound(layout)
+  prove every parent: Extent {
+    if layout.spans.has(parent) and is_child(layout.tiers, child, parent) {
+      depends_on(layout, child, span)
+    }
+  } by {
+    prove change.touched.has(parent.id)
+    if parent != span {
+      orphan_depends(layout, change, span, parent)
+      prove is_divider(layout.tiers, parent.tier, span.tier)
+      prove every other: Extent {
+        if layout.spans.has(other) and other.tier == span.tier { not crosses(parent, other) }
+      } by {
+        dividers_are_aligned(layout, parent, other)
+      }
+    } else {
+      prove every other: Extent {
+        if layout.spans.has(other) and other.tier == span.tier and other != span {
+          change.has(layout.spans, other)
+        }
+      } by {
+        if not change.has(layout.spans, other) { orphan_depends(layout, change, span, other) }
+      }
+    }
+  }
+}
