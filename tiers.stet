@@ -11,9 +11,11 @@ import ./core/edits
 import ./core/layout { Layout }
 import ./core/lemmas/moving { move_is_judged }
 import ./core/lemmas/sound { relabel_keeps_rules }
-import ./core/outcomes { collapses, is_moved, is_relabeled, is_removed, is_split, uses_boundary }
+import ./core/outcomes {
+  collapses, is_joined, is_moved, is_relabeled, is_removed, is_split, uses_boundary,
+}
 import ./core/queries
-import ./core/refusals { blocks_removal, can_move, is_move_refusal }
+import ./core/refusals { blocks_join, blocks_removal, can_move, is_move_refusal }
 import ./core/report { is_refusal_of, is_shown }
 import ./core/span_set { Extent, Labeled }
 import ./core/tier { Tier }
@@ -144,6 +146,22 @@ pub fn Sequence.split(edit self, id: SpanId, position: Int) -> SpanId fails Refu
 // Joins two spans of a tier into one that has the first's id, and that also covers any tokens
 // between them. Their children become its children, and aren't joined.
 pub fn Sequence.join(edit self, first: SpanId, second: SpanId, label: Str) fails Refusal {
+  spec before = old @layout
+
+  claim if before.spans.by_id.get(first) is some(a) and before.spans.by_id.get(second) is some(b) {
+    if first == second or a.extent.tier != b.extent.tier {
+      fails :bad_join(one, two) and one.id == first and two.id == second
+    } else if fails refusal {
+      blocks_join(before, a.extent, b.extent, refusal)
+    } else {
+      is_joined(before, @layout.spans, a.extent, b.extent, label)
+    }
+  } else {
+    fails :unknown_span(unknown)
+      and (unknown == first or unknown == second)
+      and not before.spans.by_id.has(unknown)
+  }
+
   kept = @find_span(first).extent
   other = @find_span(second).extent
   if first == second or kept.tier != other.tier {

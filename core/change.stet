@@ -1,7 +1,7 @@
 // An edit that has been planned but not made. It's laid over the spans as they were `before`, so
 // the rules can be checked on the outcome while nothing has changed yet.
 
-import ./meaning { is_covered }
+import ./meaning { is_covered, is_vacant }
 import ./span_set { Extent, Labeled, SpanId, SpanSet }
 
 pub type Change {
@@ -120,6 +120,17 @@ pub fn Change.gaps(
     is_covered(it => @has(before, it), tier, token) or any gap in result { gap.0 <= token < gap.1 }
   }
 
+  // Each gap is as long as it can be, and is only given once.
+  claim every j in 0..result.size {
+    every i in 0..j { result[i].1 <= result[j].0 }
+  }
+
+  claim every part: Extent {
+    if is_vacant(it => @has(before, it), tier, start, end, part) {
+      any gap in result { gap.0 <= part.start and part.end <= gap.1 }
+    }
+  }
+
   var gaps = List<(Size, Size)>(), covered_to = start
   if start >= end { return gaps }
   extents = @overlapping(before, tier, start, end).sorted_by(it => it.start)
@@ -133,6 +144,17 @@ pub fn Change.gaps(
 
     invariant every token in start..covered_to {
       is_covered(it => @has(before, it), tier, token) or any gap in gaps { gap.0 <= token < gap.1 }
+    }
+
+    invariant every gap in gaps { gap.1 <= covered_to }
+    invariant every j in 0..gaps.size {
+      every i in 0..j { gaps[i].1 <= gaps[j].0 }
+    }
+
+    invariant every part: Extent {
+      if is_vacant(it => @has(before, it), tier, start, end, part) and part.start < covered_to {
+        any gap in gaps { gap.0 <= part.start and part.end <= gap.1 }
+      }
     }
 
     if covered_to < extent.start { gaps.push((covered_to, extent.start)) }

@@ -6,16 +6,17 @@
 
 import ./change { Change }
 import ./layout { Layout }
+import ./lemmas/joining { join_goes_on, join_is_judged, plans_join }
 import ./lemmas/removing { removal_is_judged }
-import ./lemmas/sound { orphans_lost_a_parent }
+import ./lemmas/sound { only_adds_blanks, orphans_lost_a_parent }
 import ./lemmas/splitting { split_keeps_rules }
-import ./meaning { is_blank, is_held, is_inside, is_orphan }
+import ./meaning { is_blank, is_held, is_inside, is_orphan, is_vacant }
 import ./outcomes {
-  are_cut, are_reached, collapses, is_moved, is_reached, is_removed, is_split, is_taken,
-  uses_boundary,
+  are_cut, are_reached, collapses, is_joined, is_moved, is_reached, is_removed, is_span, is_split,
+  is_taken, uses_boundary,
 }
 import ./queries
-import ./refusals { blocks_removal }
+import ./refusals { blocks_join, blocks_removal }
 import ./report { Refusal, is_refusal_of }
 import ./rules
 import ./span_set { Extent, SpanId, SpanSet, has_no_repeats }
@@ -45,6 +46,8 @@ pub fn add(
   label: Str,
   edit change: Change,
 ) -> SpanId {
+  proved require change.next_id >= layout.next_id
+
   if layout.tiers[tier].rule.is_dividing() {
     cut_fillers(layout, tier, [start, end], edit change)
     for extent in change.overlapping(layout.spans, tier, start, end) {
@@ -246,14 +249,37 @@ fn straddling_descendants(layout: Layout, span: Extent, position: Size) -> List<
 
 // Stretches `kept` over `other` and any tokens between them, and removes `other`.
 pub fn join(layout: Layout, kept: Extent, other: Extent, label: Str, edit change: Change) {
+  proved require change.touched.is_empty() and change.next_id == layout.next_id
+  proved require layout.spans.has(kept)
+    and layout.spans.has(other)
+    and kept.tier == other.tier
+    and kept != other
+  claim every after: SpanSet {
+    if change.makes(layout.spans, after) { is_joined(layout, after, kept, other, label) }
+  }
+
+  claim every refusal: Refusal {
+    if is_refusal_of(layout, change, refusal) { blocks_join(layout, kept, other, refusal) }
+  }
+
   change.remove(other.id)
   change.put(
     Extent { ..kept, start: min(kept.start, other.start), end: max(kept.end, other.end) },
     label,
   )
-  for divider in dividers(layout.tiers, kept.tier) {
-    fill_gaps(layout, divider, min(kept.end, other.end), max(kept.start, other.start), edit change)
+  (start, end) = (min(kept.end, other.end), max(kept.start, other.start))
+  below = dividers(layout.tiers, kept.tier)
+  for at, divider in below {
+    invariant change.next_id >= layout.next_id
+    invariant plans_join(layout, change, kept, other, label, below[..at])
+
+    spec earlier = change
+    fill_gaps(layout, divider, start, end, edit change)
+    proof join_goes_on(layout, earlier, change, kept, other, label, below[..at], divider)
+    prove below[..at + 1] == below[..at] + [divider]
   }
+
+  proof join_is_judged(layout, change, kept, other, label, below)
 }
 
 // Moves every edge at `origin` to `target`. Returns a span that would be left with no tokens, if
@@ -321,7 +347,39 @@ fn cut_fillers(layout: Layout, tier: Size, positions: [Size], edit change: Chang
 }
 
 fn fill_gaps(layout: Layout, tier: Size, start: Size, end: Size, edit change: Change) {
-  for (gap_start, gap_end) in change.gaps(layout.spans, tier, start, end) {
+  spec earlier = old change
+
+  proved require change.next_id >= layout.next_id
+  claim change.next_id >= earlier.next_id
+  claim only_adds_blanks(layout, earlier, change, tier, start, end)
+  claim every part: Extent {
+    if is_vacant(it => earlier.has(layout.spans, it), tier, start, end, part) {
+      is_held(it => change.has(layout.spans, it), tier, part)
+    }
+  }
+
+  gaps = change.gaps(layout.spans, tier, start, end)
+  for at, (gap_start, gap_end) in gaps {
+    invariant change.next_id == earlier.next_id + at
+    invariant every id: SpanId {
+      if earlier.next_id <= Int(id) < change.next_id {
+        gap = gaps[Int(id) - earlier.next_id]
+        change.touched.has(id) and is_span(change.written.by_id.get(id), tier, gap.0, gap.1, "")
+      } else {
+        change.touched.has(id) == earlier.touched.has(id)
+          and change.written.by_id.get(id) == earlier.written.by_id.get(id)
+      }
+    }
+
     _ = change.create(tier, gap_start, gap_end, "")
+  }
+
+  prove every at, gap in gaps {
+    change.has(layout.spans, Extent {
+      id: SpanId(earlier.next_id + at),
+      tier,
+      start: gap.0,
+      end: gap.1,
+    })
   }
 }

@@ -128,3 +128,16 @@ pub spec fn is_divider(tiers: [Tier], tier: Int, top: Int) -> Bool {
 pub spec fn is_blank(tiers: [Tier], span: Labeled) -> Bool {
   is_dividing(tiers, span.extent.tier) and span.label == ""
 }
+
+// Whether `part` lies from `start` up to `end`, and shares no token with a span of the tier.
+pub spec fn is_vacant(
+  has: fn(Extent) -> Bool,
+  tier: Int,
+  start: Int,
+  end: Int,
+  part: Extent,
+) -> Bool {
+  start <= part.start and part.end <= end and every it: Extent {
+    if has(it) and it.tier == tier { are_apart(it, part) }
+  }
+}

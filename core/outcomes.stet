@@ -2,7 +2,7 @@
 // the code that it judges.
 
 import ./layout { Layout }
-import ./meaning { is_blank, is_child, is_orphan }
+import ./meaning { is_blank, is_child, is_divider, is_orphan }
 import ./span_set { Extent, Labeled, SpanId, SpanSet, has_no_repeats }
 
 pub spec fn uses_boundary(spans: SpanSet, position: Int) -> Bool {
@@ -139,4 +139,36 @@ pub spec fn is_taken(
   it.extent == span
     or ((with_children or is_blank(before.tiers, it))
       and is_orphan(is_left, before.tiers, it.extent))
+}
+
+// A join stretches one span over the other, which is gone. Every other span stays as it was, and
+// any that's new is a blank one, on a tier that divides theirs.
+pub spec fn is_joined(
+  before: Layout,
+  after: SpanSet,
+  kept: Extent,
+  other: Extent,
+  label: Str,
+) -> Bool {
+  opaque
+  is_span(
+    after.by_id.get(kept.id),
+    kept.tier,
+    min(kept.start, other.start),
+    max(kept.end, other.end),
+    label,
+  )
+    and not after.by_id.has(other.id)
+    and every id: SpanId {
+      id == kept.id
+        or id == other.id
+        or after.by_id.get(id) == before.spans.by_id.get(id)
+        or (after.by_id.get(id) is some(span) and is_new_blank(before, span, kept.tier))
+    }
+}
+
+pub spec fn is_new_blank(before: Layout, span: Labeled, top: Int) -> Bool {
+  Int(span.extent.id) >= before.next_id
+    and span.label == ""
+    and is_divider(before.tiers, span.extent.tier, top)
 }

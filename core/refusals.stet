@@ -66,12 +66,7 @@ pub spec fn is_in_the_way(
     :overlap => any other: Extent { has(other) and collide(tiers, span, other) }
     :child => is_orphan(has, tiers, span)
       or any parent: Extent { has(parent) and is_misaligned(tiers, span, parent) }
-    :parent => any child: Extent {
-      has(child)
-        and is_parent_tier(tiers, span.tier, child.tier)
-        and crosses(child, span)
-        and (is_orphan(has, tiers, child) or is_misaligned(tiers, child, span))
-    }
+    :parent => any child: Extent { has(child) and sticks_out(has, tiers, child, span) }
     :gap => any token in span.start..span.end { has_gap(has, tiers, span, token) }
     :collapse => false
   }
@@ -106,4 +101,30 @@ pub spec fn depends_on(layout: Layout, child: Extent, span: Extent) -> Bool {
         is_inside(child, other) == (other == span)
       }
     }
+}
+
+// A join is only blocked by a third span that it would overlap, or by a parent's edge.
+pub spec fn blocks_join(layout: Layout, kept: Extent, other: Extent, refusal: Refusal) -> Bool {
+  opaque
+  :blocked(obstacle, named) = refusal else return false
+  span = layout.spans.by_id.get(named.id) else return false
+  joined = Extent { ..kept, start: min(kept.start, other.start), end: max(kept.end, other.end) }
+  is_shown(layout, named) and match obstacle {
+    :overlap =>
+      span.extent != kept and span.extent != other and collide(layout.tiers, span.extent, joined)
+    :parent => sticks_out(it => layout.spans.has(it), layout.tiers, joined, span.extent)
+    else => false
+  }
+}
+
+// Whether a child is partly outside a span of its parent tier, and that breaks a rule.
+pub spec fn sticks_out(
+  has: fn(Extent) -> Bool,
+  tiers: [Tier],
+  child: Extent,
+  parent: Extent,
+) -> Bool {
+  is_parent_tier(tiers, parent.tier, child.tier)
+    and crosses(child, parent)
+    and (is_dividing(tiers, child.tier) or is_orphan(has, tiers, child))
 }

@@ -1,5 +1,7 @@
 // What a user declares about a tier.
 
+import ./meaning { is_divider }
+
 // How a tier's spans may lie. Each Text is the name of the parent tier.
 pub type Rule =
   | overlapping               // Anywhere.
@@ -73,8 +75,15 @@ pub fn descendants(tiers: [Tier], top: Size) -> List<(Size, Size)> {
 
 // Returns the tiers that divide `top`, those that divide them, and so on.
 pub fn dividers(tiers: [Tier], top: Size) -> List<Size> {
+  proved require are_in_order(tiers)
+  claim result.all_distinct(it => it)
+  claim every index: Size { result.has(index) == is_divider(tiers, index, top) }
+
   var found = List<Size>()
   for index, tier in tiers {
+    invariant found.all_distinct(it => it)
+    invariant every it: Size { found.has(it) == (it < index and is_divider(tiers, it, top)) }
+
     parent = tier.parent else continue
     if tier.rule.is_dividing() and (parent == top or found.has(parent)) { found.push(index) }
   }

@@ -3,10 +3,10 @@
 import ../change { Change }
 import ../layout { Layout }
 import ../meaning {
-  collide, crosses, is_child, is_covered, is_divider, is_dividing, is_misaligned, is_orphan,
-  is_parent_tier,
+  are_apart, collide, crosses, is_child, is_covered, is_divider, is_dividing, is_misaligned,
+  is_orphan, is_parent_tier, is_vacant,
 }
-import ../span_set { Extent }
+import ../span_set { Extent, SpanId }
 
 // The rules that the layout obeys, in terms of single spans.
 pub spec fn is_sound(layout: Layout) -> Bool {
@@ -65,4 +65,63 @@ pub proof fn dividers_are_aligned(layout: Layout, part: Extent, top: Extent) {
   } by {
     if parent.tier != top.tier { dividers_are_aligned(layout, parent, top) }
   }
+}
+
+// Where a dividing tier has no span, its parent has none either.
+pub proof fn vacancy_goes_up(layout: Layout, tier: Size, part: Extent, parent: Extent) {
+  require is_dividing(layout.tiers, tier) and is_parent_tier(layout.tiers, parent.tier, tier)
+  require layout.spans.has(parent)
+  require every it: Extent {
+    if layout.spans.has(it) and it.tier == tier { are_apart(it, part) }
+  }
+
+  claim are_apart(parent, part)
+
+  layout_is_sound(layout)
+  if not are_apart(parent, part) {
+    prove is_covered(it => layout.spans.has(it), tier, max(parent.start, part.start))
+  }
+}
+
+// Where a span is, each tier that divides its tier has spans too.
+pub proof fn dividers_cover(layout: Layout, tier: Size, top: Extent, token: Size) {
+  decreases tier
+  require layout.spans.has(top)
+    and top.start <= token < top.end
+    and is_divider(layout.tiers, tier, top.tier)
+  claim is_covered(it => layout.spans.has(it), tier, token)
+
+  layout_is_sound(layout)
+  if layout.tiers[tier].parent is some(parent) and parent != top.tier {
+    dividers_cover(layout, parent, top, token)
+  }
+}
+
+// Whether the only difference between two changes is some blank spans, which fill vacant places on
+// a tier and don't overlap.
+pub spec fn only_adds_blanks(
+  layout: Layout,
+  earlier: Change,
+  later: Change,
+  tier: Int,
+  start: Int,
+  end: Int,
+) -> Bool {
+  (every id: SpanId {
+    (later.touched.has(id) == earlier.touched.has(id)
+        and later.written.by_id.get(id) == earlier.written.by_id.get(id))
+      or (Int(id) >= earlier.next_id
+        and later.written.by_id.get(id) is some(span)
+        and span.label == ""
+        and span.extent.tier == tier
+        and is_vacant(it => earlier.has(layout.spans, it), tier, start, end, span.extent))
+  })
+    and every a: Extent, b: Extent {
+      if later.written.has(a)
+          and later.written.has(b)
+          and Int(a.id) >= earlier.next_id
+          and Int(b.id) >= earlier.next_id {
+        a == b or are_apart(a, b)
+      }
+    }
 }
