@@ -12,12 +12,12 @@ import ./core/layout { Layout }
 import ./core/lemmas/moving { move_is_judged }
 import ./core/lemmas/sound { relabel_keeps_rules }
 import ./core/outcomes {
-  collapses, is_joined, is_moved, is_relabeled, is_removed, is_split, uses_boundary,
+  collapses, is_added, is_joined, is_moved, is_relabeled, is_removed, is_split, uses_boundary,
 }
 import ./core/queries
-import ./core/refusals { blocks_join, blocks_removal, can_move, is_move_refusal }
+import ./core/refusals { blocks_add, blocks_join, blocks_removal, can_move, is_move_refusal }
 import ./core/report { is_refusal_of, is_shown }
-import ./core/span_set { Extent, Labeled }
+import ./core/span_set { Extent, Labeled, Place }
 import ./core/tier { Tier }
 
 pub type Obstacle = report.Obstacle
@@ -60,10 +60,24 @@ pub fn Sequence.tiers(self) -> List<(Text, Rule)> { @layout.tiers.map(it => (it.
 // The tiers that divide it get blank spans wherever they have none.
 pub fn Sequence.add(edit self, tier_name: Str, start: Int, end: Int, label: Str) -> SpanId
     fails Refusal {
+  spec before = old @layout
+
+  claim if before.tier_named(tier_name) is some(tier) {
+    if not 0 <= start < end <= @tokens.size {
+      fails :bad_range(first, last) and first == start and last == end
+    } else if fails refusal {
+      blocks_add(before, Place { tier, start, end }, refusal)
+    } else {
+      succeeds and is_added(before, @layout.spans, Place { tier, start, end }, label, result)
+    }
+  } else {
+    fails :unknown_tier(name) and name == tier_name
+  }
+
   index = @find_tier(tier_name)
   @check_range(start, end)
   var change = @layout.new_change()
-  id = edits.add(@layout, index, start, end, label, edit change)
+  id = edits.add(@layout, Place { tier: index, start, end }, label, edit change)
   @commit(change)
   id
 }

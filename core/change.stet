@@ -28,6 +28,10 @@ pub spec fn Change.makes(self, before: SpanSet, after: SpanSet) -> Bool {
   every id: SpanId { after.by_id.get(id) == @get(before, id) }
 }
 
+pub spec fn agree_on(a: Change, b: Change, id: SpanId) -> Bool {
+  a.touched.has(id) == b.touched.has(id) and a.written.by_id.get(id) == b.written.by_id.get(id)
+}
+
 pub fn Change.new(next_id: Int) -> Change { Change { next_id } }
 
 pub fn Change.put(edit self, extent: Extent, take label: Text) {

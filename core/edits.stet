@@ -4,22 +4,26 @@
 // A filler is a span with no label on a dividing tier. It stands in for children that haven't been
 // marked yet, so it comes and goes with its parent, and gives way to a span that's added.
 
-import ./change { Change }
+import ./change { Change, agree_on }
 import ./layout { Layout }
+import ./lemmas/adding {
+  add_is_judged, differ_only_on, filler_is_cut, fillers_are_cleared, gaps_are_filled, is_cleared,
+  is_cut_at, is_filled, makes_room, no_filler_straddles, nothing_is_cut, other_tiers_stay,
+}
 import ./lemmas/joining { join_goes_on, join_is_judged, plans_join }
 import ./lemmas/removing { removal_is_judged }
 import ./lemmas/sound { only_adds_blanks, orphans_lost_a_parent }
 import ./lemmas/splitting { split_keeps_rules }
-import ./meaning { is_blank, is_held, is_inside, is_orphan, is_vacant }
+import ./meaning { gives_way_to, is_blank, is_dividing, is_held, is_inside, is_orphan, is_vacant }
 import ./outcomes {
-  are_cut, are_reached, collapses, is_joined, is_moved, is_reached, is_removed, is_span, is_split,
-  is_taken, uses_boundary,
+  are_cut, are_reached, collapses, is_added, is_joined, is_moved, is_reached, is_removed, is_span,
+  is_split, is_taken, uses_boundary,
 }
 import ./queries
-import ./refusals { blocks_join, blocks_removal }
+import ./refusals { blocks_add, blocks_join, blocks_removal }
 import ./report { Refusal, is_refusal_of }
 import ./rules
-import ./span_set { Extent, SpanId, SpanSet, has_no_repeats }
+import ./span_set { Extent, Place, SpanId, SpanSet, has_no_repeats }
 import ./tier { descendants, dividers }
 
 // Covers the parent tier with fillers, on a dividing tier that's about to be declared.
@@ -38,29 +42,43 @@ pub fn fill_new_tier(layout: Layout, parent_tier: Size, edit change: Change) {
   }
 }
 
-pub fn add(
-  layout: Layout,
-  tier: Size,
-  start: Size,
-  end: Size,
-  label: Str,
-  edit change: Change,
-) -> SpanId {
-  proved require change.next_id >= layout.next_id
+pub fn add(layout: Layout, place: Place, label: Str, edit change: Change) -> SpanId {
+  proved require change.touched.is_empty() and change.next_id == layout.next_id
+  proved require place.tier < layout.tiers.size
+  claim every after: SpanSet {
+    if change.makes(layout.spans, after) { is_added(layout, after, place, label, result) }
+  }
 
-  if layout.tiers[tier].rule.is_dividing() {
-    cut_fillers(layout, tier, [start, end], edit change)
-    for extent in change.overlapping(layout.spans, tier, start, end) {
-      if is_filler(layout, extent, change) { change.remove(extent.id) }
+  claim every refusal: Refusal {
+    if is_refusal_of(layout, change, refusal) { blocks_add(layout, place, refusal) }
+  }
+
+  if layout.tiers[place.tier].rule.is_dividing() {
+    cut_fillers(layout, place.tier, place, edit change)
+    clear_fillers(layout, place, edit change)
+  }
+
+  below = dividers(layout.tiers, place.tier)
+  for at, divider in below {
+    invariant makes_room(layout, change, place)
+    invariant if is_dividing(layout.tiers, place.tier) { is_cleared(layout, change, place) }
+    invariant every it in below[..at] { is_filled(layout, change, it, place) }
+    invariant every it: Extent {
+      if below[at..].has(it.tier) { change.has(layout.spans, it) == layout.spans.has(it) }
     }
+
+    spec untouched = change
+    cut_fillers(layout, divider, place, edit change)
+    spec cut = change
+    fill_gaps(layout, divider, place.start, place.end, edit change)
+    proof gaps_are_filled(layout, cut, change, divider, place)
+    proof other_tiers_stay(layout, untouched, change, divider, place)
   }
 
-  for divider in dividers(layout.tiers, tier) {
-    cut_fillers(layout, divider, [start, end], edit change)
-    fill_gaps(layout, divider, start, end, edit change)
-  }
-
-  change.create(tier, start, end, label)
+  spec prepared = change
+  id = change.create(place.tier, place.start, place.end, label)
+  proof add_is_judged(layout, prepared, change, place, label, id)
+  id
 }
 
 // Which of the spans that are left with no parent are removed along with it.
@@ -338,12 +356,59 @@ fn is_filler(layout: Layout, extent: Extent, change: Change) -> Bool {
   layout.tiers[extent.tier].rule.is_dividing() and change.label(layout.spans, extent.id).is_empty()
 }
 
-fn cut_fillers(layout: Layout, tier: Size, positions: [Size], edit change: Change) {
-  for position in positions {
-    for extent in change.overlapping(layout.spans, tier, position, position) {
-      if is_filler(layout, extent, change) { _ = change.cut(extent, "", position) }
-    }
+// Cuts a tier's fillers at both edges of a place.
+fn cut_fillers(layout: Layout, tier: Size, place: Place, edit change: Change) {
+  proved require gives_way_to(layout.tiers, tier, place.tier) and makes_room(layout, change, place)
+  proved require every it: Extent {
+    if it.tier == tier { change.has(layout.spans, it) == layout.spans.has(it) }
   }
+
+  claim makes_room(layout, change, place) and differ_only_on(layout, old change, change, tier)
+  claim is_cut_at(layout, change, tier, [place.start, place.end])
+
+  proof nothing_is_cut(layout, change, tier)
+  edges = [place.start, place.end]
+  for at, edge in edges {
+    invariant makes_room(layout, change, place) and differ_only_on(layout, old change, change, tier)
+    invariant is_cut_at(layout, change, tier, edges[..at])
+
+    // A dividing tier doesn't overlap itself, so only one span can straddle the edge.
+    spec earlier = change
+    straddling = change.overlapping(layout.spans, tier, edge, edge).first()
+    if straddling is some(extent) and is_filler(layout, extent, change) {
+      second = change.cut(extent, "", edge)
+      proof filler_is_cut(layout, earlier, change, place, edges[..at], edge, extent, second)
+    } else {
+      proof no_filler_straddles(layout, change, tier, place, edges[..at], edge, straddling)
+    }
+
+    prove edges[..at + 1] == edges[..at] + [edge]
+  }
+}
+
+fn clear_fillers(layout: Layout, place: Place, edit change: Change) {
+  proved require is_dividing(layout.tiers, place.tier) and makes_room(layout, change, place)
+  proved require is_cut_at(layout, change, place.tier, [place.start, place.end])
+  claim makes_room(layout, change, place) and differ_only_on(layout, old change, change, place.tier)
+  claim is_cleared(layout, change, place)
+
+  extents = change.overlapping(layout.spans, place.tier, place.start, place.end)
+  for at, extent in extents {
+    invariant change.next_id == (old change).next_id
+    invariant every id: SpanId {
+      if (old change).get(layout.spans, id) is some(it)
+          and it.label == ""
+          and extents[..at].has(it.extent) {
+        change.touched.has(id) and not change.written.by_id.has(id)
+      } else {
+        agree_on(old change, change, id)
+      }
+    }
+
+    if is_filler(layout, extent, change) { change.remove(extent.id) }
+  }
+
+  proof fillers_are_cleared(layout, old change, change, place)
 }
 
 fn fill_gaps(layout: Layout, tier: Size, start: Size, end: Size, edit change: Change) {

@@ -22,6 +22,8 @@ pub fn Layout.new() -> Layout { Layout {} }
 
 pub fn Layout.new_change(self) -> Change { Change.new(@next_id) }
 
+pub spec fn Layout.tier_named(self, name: Str) -> Size? { @tiers.find_where(it => it.name == name) }
+
 // Whether the spans would obey the rules after a change.
 pub spec fn Layout.accepts(self, change: Change) -> Bool {
   opaque

@@ -141,3 +141,12 @@ pub spec fn is_vacant(
     if has(it) and it.tier == tier { are_apart(it, part) }
   }
 }
+
+pub spec fn straddles_either(span: Extent, start: Int, end: Int) -> Bool {
+  span.start < start < span.end or span.start < end < span.end
+}
+
+// Whether a span that's added to `top` cuts the tier's blank spans at its edges.
+pub spec fn gives_way_to(tiers: [Tier], tier: Int, top: Int) -> Bool {
+  (tier == top and is_dividing(tiers, top)) or is_divider(tiers, tier, top)
+}

@@ -2,8 +2,8 @@
 // the code that it judges.
 
 import ./layout { Layout }
-import ./meaning { is_blank, is_child, is_divider, is_orphan }
-import ./span_set { Extent, Labeled, SpanId, SpanSet, has_no_repeats }
+import ./meaning { gives_way_to, is_blank, is_child, is_divider, is_orphan, straddles_either }
+import ./span_set { Extent, Labeled, Place, SpanId, SpanSet, has_no_repeats }
 
 pub spec fn uses_boundary(spans: SpanSet, position: Int) -> Bool {
   any it: Extent {
@@ -171,4 +171,34 @@ pub spec fn is_new_blank(before: Layout, span: Labeled, top: Int) -> Bool {
   Int(span.extent.id) >= before.next_id
     and span.label == ""
     and is_divider(before.tiers, span.extent.tier, top)
+}
+
+// The span is there under a new id, and all else that has changed is blank.
+pub spec fn is_added(before: Layout, after: SpanSet, place: Place, label: Str, id: SpanId) -> Bool {
+  opaque
+  Int(id) >= before.next_id
+    and is_span(after.by_id.get(id), place.tier, place.start, place.end, label)
+    and every other: SpanId {
+      other == id
+        or after.by_id.get(other) == before.spans.by_id.get(other)
+        or makes_way(before, other, after.by_id.get(other), place)
+    }
+}
+
+// Whether an id may come to have the span `now`, or none, when a span is added. It has to be a new
+// id, or that of a blank span that the added one overlaps on its own tier or cuts on a tier below.
+pub spec fn makes_way(before: Layout, id: SpanId, now: Labeled?, place: Place) -> Bool {
+  Place { tier, start, end } = place
+  is_free = match before.spans.by_id.get(id) {
+    some(was) => is_blank(before.tiers, was)
+      and if was.extent.tier == tier {
+        was.extent.overlaps(start, end)
+      } else {
+        is_divider(before.tiers, was.extent.tier, tier) and straddles_either(was.extent, start, end)
+      }
+    none => Int(id) >= before.next_id
+  }
+
+  span = now else return is_free
+  is_free and is_blank(before.tiers, span) and gives_way_to(before.tiers, span.extent.tier, tier)
 }

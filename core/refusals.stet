@@ -3,12 +3,12 @@
 
 import ./layout { Layout }
 import ./meaning {
-  collide, crosses, has_gap, is_blank, is_child, is_divider, is_dividing, is_inside, is_misaligned,
-  is_orphan, is_parent_tier, obeys_all,
+  are_apart, collide, crosses, gives_way_to, has_gap, is_blank, is_child, is_divider, is_dividing,
+  is_exclusive, is_inside, is_misaligned, is_orphan, is_parent_tier, obeys_all, straddles_either,
 }
 import ./outcomes { collapses, is_moved_to, uses_boundary }
 import ./report { Obstacle, Refusal, is_shown }
-import ./span_set { Extent }
+import ./span_set { Extent, Place, SpanId }
 import ./tier { Tier }
 
 pub spec fn is_move_refusal(
@@ -127,4 +127,42 @@ pub spec fn sticks_out(
   is_parent_tier(tiers, parent.tier, child.tier)
     and crosses(child, parent)
     and (is_dividing(tiers, child.tier) or is_orphan(has, tiers, child))
+}
+
+// A blank span never blocks a span that's added, except as its parent.
+pub spec fn blocks_add(layout: Layout, place: Place, refusal: Refusal) -> Bool {
+  opaque
+  added = Extent { id: SpanId(0), tier: place.tier, start: place.start, end: place.end }
+  if refusal is :no_parent(name) {
+    return layout.tiers.get(added.tier) is some(tier)
+      and tier.rule.parent() == name
+      and every it: Extent {
+        if layout.spans.has(it) and is_parent_tier(layout.tiers, it.tier, added.tier) {
+          are_apart(it, added)
+        }
+      }
+  }
+
+  :blocked(obstacle, named) = refusal else return false
+  span = layout.spans.by_id.get(named.id) else return false
+  is_shown(layout, named) and match obstacle {
+    :overlap => not is_blank(layout.tiers, span)
+      and span.extent.tier == added.tier
+      and is_exclusive(layout.tiers, added.tier)
+      and not are_apart(span.extent, added)
+    :parent => sticks_out(it => layout.spans.has(it), layout.tiers, added, span.extent)
+    :child => not is_blank(layout.tiers, span) and must_line_up(layout, span.extent, added)
+    else => false
+  }
+}
+
+// Whether an edge of the added span falls inside a span that has to divide it, or inside the child
+// of a blank span that's cut there.
+pub spec fn must_line_up(layout: Layout, span: Extent, added: Extent) -> Bool {
+  straddles_either(span, added.start, added.end)
+    and (is_divider(layout.tiers, span.tier, added.tier) or any _, parent in layout.spans.by_id {
+      is_child(layout.tiers, span, parent.extent)
+        and is_blank(layout.tiers, parent)
+        and gives_way_to(layout.tiers, parent.extent.tier, added.tier)
+    })
 }

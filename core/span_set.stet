@@ -8,6 +8,9 @@ pub type SpanId = distinct Int
 // Where a span is: on which tier, and from token `start` up to but not including token `end`.
 pub data Extent { id: SpanId, tier: Size, start: Size, end: Size } where start < end
 
+// Where a span that has no id yet is going to be.
+pub data Place { tier: Size, start: Size, end: Size } where start < end
+
 pub fn Extent.contains(self, other: Extent) -> Bool { @start <= other.start and other.end <= @end }
 
 // Whether the span starts before `end` and ends after `start`. If those two are equal, that means
