@@ -9,10 +9,12 @@ pub module
 import ./core/change { Change }
 import ./core/edits
 import ./core/layout { Layout }
+import ./core/lemmas/bounds { add_is_in_bounds, all_end_by, join_is_in_bounds, split_is_in_bounds }
 import ./core/lemmas/moving { move_is_judged }
 import ./core/lemmas/sound { relabel_keeps_rules }
 import ./core/outcomes {
-  collapses, is_added, is_joined, is_moved, is_relabeled, is_removed, is_split, uses_boundary,
+  collapses, ends_by, has_fresh_ids, is_added, is_declared, is_joined, is_moved, is_relabeled,
+  is_removed, is_split, uses_boundary,
 }
 import ./core/queries
 import ./core/refusals { blocks_add, blocks_join, blocks_removal, can_move, is_move_refusal }
@@ -32,6 +34,12 @@ pub type Sequence<Token: Owned> { pub readonly tokens: List<Token>, layout: Layo
   claim every pub method {
     if fails { identical(self, old self) }
   }
+  // No span runs past the last token, and the tokens never change.
+  claim ends_by(@layout, @tokens.size)
+  claim every pub method { identical(@tokens, old @tokens) }
+  // A tier never goes or changes, and an id is never used again.
+  claim every pub method { (old @layout).tiers.is_prefix_of(@layout.tiers) }
+  claim every pub method { has_fresh_ids(old @layout, @layout) }
 
 pub fn Sequence.new(take tokens: List<Token>) -> Sequence<Token> {
   Sequence { tokens, layout: Layout.new() }
@@ -40,6 +48,14 @@ pub fn Sequence.new(take tokens: List<Token>) -> Sequence<Token> {
 // Adds a tier. Its parent, if it has one, has to be declared first. A dividing tier starts out with
 // blank spans that cover the parent tier.
 pub fn Sequence.declare(edit self, name: Str, take rule: Rule) fails Refusal {
+  claim if (old @layout).tier_named(name) is not none {
+    fails :tier_exists(taken) and taken == name
+  } else if (old rule).parent() is some(parent) and (old @layout).tier_named(parent) is none {
+    fails :unknown_tier(unknown) and unknown == parent
+  } else {
+    succeeds and is_declared(old @layout, @layout, name, old rule)
+  }
+
   if @layout.tiers.any(it => it.name == name) { fail :tier_exists(name) }
   parent: Size? = if rule.parent() is some(parent_name) { @find_tier(parent_name) } else { none }
   var change = @layout.new_change()
@@ -54,7 +70,12 @@ pub fn Sequence.declare(edit self, name: Str, take rule: Rule) fails Refusal {
 }
 
 // Returns each tier's name and rule, in the order that they were declared.
-pub fn Sequence.tiers(self) -> List<(Text, Rule)> { @layout.tiers.map(it => (it.name, it.rule)) }
+pub fn Sequence.tiers(self) -> List<(Text, Rule)> {
+  claim result.size == @layout.tiers.size
+  claim every at, tier in @layout.tiers { result[at].0 == tier.name and result[at].1 == tier.rule }
+
+  @layout.tiers.map(it => (it.name, it.rule))
+}
 
 // Adds a span, and returns its id. On a dividing tier, it takes the place of what's blank there.
 // The tiers that divide it get blank spans wherever they have none.
@@ -78,7 +99,15 @@ pub fn Sequence.add(edit self, tier_name: Str, start: Int, end: Int, label: Str)
   @check_range(start, end)
   var change = @layout.new_change()
   id = edits.add(@layout, Place { tier: index, start, end }, label, edit change)
-  @commit(change)
+  commit(edit @layout, change)
+  proof add_is_in_bounds(
+    before,
+    @layout,
+    @tokens.size,
+    Place { tier: index, start, end },
+    label,
+    id,
+  )
   id
 }
 
@@ -92,7 +121,7 @@ pub fn Sequence.relabel(edit self, id: SpanId, label: Str) fails Refusal {
   var change = @layout.new_change()
   change.put(@find_span(id).extent, label)
   proof relabel_keeps_rules(@layout, change)
-  @commit(change)
+  commit(edit @layout, change)
 }
 
 // Removes a span and the blank spans that divide it, unless that would leave another child with no
@@ -110,7 +139,7 @@ pub fn Sequence.remove(edit self, id: SpanId) fails Refusal {
 
   var change = @layout.new_change()
   edits.remove(@layout, @find_span(id).extent, :fillers, edit change)
-  @commit(change)
+  commit(edit @layout, change)
 }
 
 // Removes a span, and with it every span on the tiers below that would be left with no parent.
@@ -127,7 +156,7 @@ pub fn Sequence.remove_with_children(edit self, id: SpanId) fails Refusal {
 
   var change = @layout.new_change()
   edits.remove(@layout, @find_span(id).extent, :all, edit change)
-  @commit(change)
+  commit(edit @layout, change)
 }
 
 // Splits a span in two at a position inside it, and with it every span under it that straddles the
@@ -153,7 +182,8 @@ pub fn Sequence.split(edit self, id: SpanId, position: Int) -> SpanId fails Refu
 
   var change = @layout.new_change()
   second = edits.split(@layout, extent, position, edit change)
-  @commit(change)
+  commit(edit @layout, change)
+  proof split_is_in_bounds(before, @layout, @tokens.size, extent, position, second)
   second
 }
 
@@ -184,7 +214,8 @@ pub fn Sequence.join(edit self, first: SpanId, second: SpanId, label: Str) fails
 
   var change = @layout.new_change()
   edits.join(@layout, kept, other, label, edit change)
-  @commit(change)
+  commit(edit @layout, change)
+  proof join_is_in_bounds(before, @layout, @tokens.size, kept, other, label)
 }
 
 // Moves the boundary at `origin` to `target`, for every span on every tier that starts or ends
@@ -217,17 +248,29 @@ pub fn Sequence.move_boundary(edit self, origin: Int, target: Int) fails Refusal
 
   if change.touched.is_empty() { fail :no_boundary(origin) }
   proof move_is_judged(@layout, change, origin, target)
-  @commit(change)
+  commit(edit @layout, change)
 }
 
 // Returns the span as it is now, or none if it's gone.
 pub fn Sequence.get(self, id: SpanId) -> Span? {
+  claim (result is not none) == @layout.spans.by_id.has(id)
+  claim if result is some(span) { span.id == id and is_shown(@layout, span) }
+
   if @layout.spans.by_id.has(id) { report.describe(@layout, id) } else { none }
 }
 
 // Returns the tokens that a span covers.
 pub fn Sequence.tokens_of(self, id: SpanId) -> [Token] fails Refusal {
+  claim if @layout.spans.by_id.get(id) is some(span) {
+    succeeds
+      and span.extent.end <= @tokens.size
+      and identical(result, @tokens[span.extent.start..span.extent.end])
+  } else {
+    fails :unknown_span(unknown) and unknown == id
+  }
+
   extent = @find_span(id).extent
+  prove extent.end <= @tokens.size by { all_end_by(@layout, @tokens.size) }
   @tokens[extent.start..extent.end]
 }
 
@@ -280,18 +323,22 @@ fn Sequence.check_range(self, start: Int, end: Int) fails Refusal {
   if not 0 <= start < end <= @tokens.size { fail :bad_range(start, end) }
 }
 
-fn Sequence.commit(edit self, change: Change) fails Refusal {
-  spec before = old @layout
+fn commit(edit layout: Layout, change: Change) fails Refusal {
+  spec before = old layout
 
   claim succeeds == before.accepts(change)
   claim if fails refusal {
-    is_refusal_of(before, change, refusal) and identical(self, old self)
+    is_refusal_of(before, change, refusal) and identical(layout, before)
   }
 
-  claim if succeeds { change.makes(before.spans, @layout.spans) }
+  claim if succeeds {
+    change.makes(before.spans, layout.spans) and layout.tiers == before.tiers
+  }
+
+  claim layout.next_id >= before.next_id
 
   // allow(slow-guard): The loop is over the change, which is gone through anyway.
-  if @layout.apply(change) is some(violation) { fail report.explain(@layout, violation) }
+  if layout.apply(change) is some(violation) { fail report.explain(layout, violation) }
 }
 
 fn Sequence.describe_all(self, take extents: List<Extent>) -> List<Span> {

@@ -3,7 +3,7 @@
 import ./change { Change }
 import ./meaning { obeys_all }
 import ./rules { Violation }
-import ./span_set { SpanId, SpanSet }
+import ./span_set { SpanSet }
 import ./tier { Tier }
 
 pub type Layout {
@@ -14,6 +14,7 @@ pub type Layout {
   // Every tier obeys its rule after every edit.
   claim obeys_all(it => @spans.has(it), @tiers)
   claim every id, span in @spans.by_id { span.extent.tier < @tiers.size and Int(id) < @next_id }
+  claim @tiers.all_distinct(it => it.name)
   claim every index, tier in @tiers {
     if tier.parent is some(parent) { parent < index and tier.rule.parent() == @tiers[parent].name }
   }
@@ -38,7 +39,7 @@ pub fn Layout.apply(edit self, change: Change) -> Violation? {
   // A change is made exactly when its outcome obeys the rules, and otherwise nothing changes.
   claim (result is none) == (old self).accepts(change)
   claim if result is none {
-    @tiers == old @tiers and every id: SpanId { @spans.by_id.get(id) == change.get(old @spans, id) }
+    @tiers == old @tiers and change.makes(old @spans, @spans) and @next_id == change.next_id
   } else {
     identical(self, old self)
   }
@@ -57,6 +58,13 @@ pub fn Layout.declare(edit self, take tier: Tier, change: Change) -> Violation? 
   require change.next_id >= @next_id
   require if tier.parent is some(parent) {
     parent < @tiers.size and tier.rule.parent() == @tiers[parent].name
+  }
+
+  proved require every it in @tiers { it.name != tier.name }
+  claim if result is none {
+    @tiers == old @tiers + [old tier]
+      and change.makes(old @spans, @spans)
+      and @next_id == change.next_id
   }
 
   if rules.find_on_new_tier(@tiers.size, tier, @spans, change) is some(violation) {

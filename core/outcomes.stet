@@ -2,8 +2,11 @@
 // the code that it judges.
 
 import ./layout { Layout }
-import ./meaning { gives_way_to, is_blank, is_child, is_divider, is_orphan, straddles_either }
+import ./meaning {
+  gives_way_to, is_blank, is_child, is_divider, is_dividing, is_orphan, straddles_either,
+}
 import ./span_set { Extent, Labeled, Place, SpanId, SpanSet, has_no_repeats }
+import ./tier { Rule }
 
 pub spec fn uses_boundary(spans: SpanSet, position: Int) -> Bool {
   any it: Extent {
@@ -201,4 +204,36 @@ pub spec fn makes_way(before: Layout, id: SpanId, now: Labeled?, place: Place) -
 
   span = now else return is_free
   is_free and is_blank(before.tiers, span) and gives_way_to(before.tiers, span.extent.tier, tier)
+}
+
+// The tier comes after the others, whose spans are as they were. If it has any itself, they're
+// blank.
+pub spec fn is_declared(before: Layout, after: Layout, name: Str, rule: Rule) -> Bool {
+  after.tiers.size == before.tiers.size + 1
+    and before.tiers.is_prefix_of(after.tiers)
+    and after.tiers[before.tiers.size].name == name
+    and after.tiers[before.tiers.size].rule == rule
+    and every id: SpanId {
+      after.spans.by_id.get(id) == before.spans.by_id.get(id)
+        or (after.spans.by_id.get(id) is some(span)
+          and Int(id) >= before.next_id
+          and span.extent.tier == before.tiers.size
+          and is_blank(after.tiers, span))
+    }
+}
+
+// Whether no span runs past the last token. That follows for dividing tiers, whose spans are inside
+// those of another.
+pub spec fn ends_by(layout: Layout, size: Int) -> Bool {
+  opaque
+  every _, span in layout.spans.by_id {
+    span.extent.end <= size or is_dividing(layout.tiers, span.extent.tier)
+  }
+}
+
+// Whether each span that's new has an id that has never been used.
+pub spec fn has_fresh_ids(before: Layout, after: Layout) -> Bool {
+  opaque
+  after.next_id >= before.next_id
+    and every id, _ in after.spans.by_id { before.spans.by_id.has(id) or Int(id) >= before.next_id }
 }
