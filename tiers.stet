@@ -18,8 +18,8 @@ import ./core/outcomes {
 }
 import ./core/queries
 import ./core/refusals { blocks_add, blocks_join, blocks_removal, can_move, is_move_refusal }
-import ./core/report { is_refusal_of, is_shown }
-import ./core/span_set { Extent, Labeled, Place }
+import ./core/report { is_answer, is_answer_up_to, is_refusal_of, is_shown }
+import ./core/span_set { Labeled, Place }
 import ./core/tier { Tier }
 
 pub type Obstacle = report.Obstacle
@@ -276,38 +276,99 @@ pub fn Sequence.tokens_of(self, id: SpanId) -> [Token] fails Refusal {
 
 // Returns all of a tier's spans. Like every query, it orders them by start, then end, then age.
 pub fn Sequence.spans(self, tier_name: Str) -> List<Span> fails Refusal {
-  @describe_all(@layout.spans.overlapping(@find_tier(tier_name), 0, @tokens.size))
+  claim succeeds == @has_tier(tier_name)
+  claim if succeeds { is_answer(@layout, result, it => it.tier == tier_name) }
+
+  proof all_end_by(@layout, @tokens.size)
+  report.describe_all(@layout, @layout.spans.overlapping(@find_tier(tier_name), 0, @tokens.size))
 }
 
 // Returns the tier's spans that cover any of the tokens from `start` up to `end`.
 pub fn Sequence.spans_in(self, tier_name: Str, start: Int, end: Int) -> List<Span> fails Refusal {
+  claim succeeds == (@has_tier(tier_name) and 0 <= start < end <= @tokens.size)
+  claim if succeeds {
+    is_answer(
+      @layout,
+      result,
+      it => it.tier == tier_name and max(it.start, start) < min(it.end, end),
+    )
+  }
+
   index = @find_tier(tier_name)
   @check_range(start, end)
-  @describe_all(@layout.spans.overlapping(index, start, end))
+  report.describe_all(@layout, @layout.spans.overlapping(index, start, end))
 }
 
 // Returns the tier's spans that cover all of a span's tokens. In this query and the next three, the
 // span can be on any tier, and is never in its own result.
 pub fn Sequence.containing(self, tier_name: Str, id: SpanId) -> List<Span> fails Refusal {
-  @describe_all(queries.containing(@layout.spans, @find_tier(tier_name), @find_span(id).extent))
+  claim succeeds == (@has_tier(tier_name) and @layout.spans.by_id.has(id))
+  claim if succeeds and @layout.spans.by_id.get(id)?.extent is some(span) {
+    is_answer(
+      @layout,
+      result,
+      it => it.tier == tier_name and it.id != id and it.start <= span.start and span.end <= it.end,
+    )
+  }
+
+  report.describe_all(
+    @layout,
+    queries.containing(@layout.spans, @find_tier(tier_name), @find_span(id).extent),
+  )
 }
 
 // Returns the tier's spans that cover only tokens of a span.
 pub fn Sequence.inside(self, tier_name: Str, id: SpanId) -> List<Span> fails Refusal {
-  @describe_all(queries.inside(@layout.spans, @find_tier(tier_name), @find_span(id).extent))
+  claim succeeds == (@has_tier(tier_name) and @layout.spans.by_id.has(id))
+  claim if succeeds and @layout.spans.by_id.get(id)?.extent is some(span) {
+    is_answer(
+      @layout,
+      result,
+      it => it.tier == tier_name and it.id != id and span.start <= it.start and it.end <= span.end,
+    )
+  }
+
+  report.describe_all(
+    @layout,
+    queries.inside(@layout.spans, @find_tier(tier_name), @find_span(id).extent),
+  )
 }
 
 // Returns the tier's spans that share a token with a span.
 pub fn Sequence.overlapping(self, tier_name: Str, id: SpanId) -> List<Span> fails Refusal {
-  @describe_all(queries.overlapping(@layout.spans, @find_tier(tier_name), @find_span(id).extent))
+  claim succeeds == (@has_tier(tier_name) and @layout.spans.by_id.has(id))
+  claim if succeeds and @layout.spans.by_id.get(id)?.extent is some(span) {
+    is_answer(
+      @layout,
+      result,
+      it => it.tier == tier_name
+        and it.id != id
+        and max(it.start, span.start) < min(it.end, span.end),
+    )
+  }
+
+  report.describe_all(
+    @layout,
+    queries.overlapping(@layout.spans, @find_tier(tier_name), @find_span(id).extent),
+  )
 }
 
 // Returns the tier's spans that start at or after a span's end, or just the first `limit` of them.
 pub fn Sequence.following(self, tier_name: Str, id: SpanId, limit: Size? = none) -> List<Span>
     fails Refusal {
+  claim succeeds == (@has_tier(tier_name) and @layout.spans.by_id.has(id))
+  claim if succeeds and @layout.spans.by_id.get(id)?.extent is some(span) {
+    is_answer_up_to(@layout, result, limit, it => it.tier == tier_name and it.start >= span.end)
+  }
+
   index = @find_tier(tier_name)
-  @describe_all(queries.following(@layout.spans, index, @find_span(id).extent, limit))
+  report.describe_all(
+    @layout,
+    queries.following(@layout.spans, index, @find_span(id).extent, limit),
+  )
 }
+
+spec fn Sequence.has_tier(self, name: Str) -> Bool { @layout.tiers.any(it => it.name == name) }
 
 fn Sequence.find_tier(self, name: Str) -> Size fails Refusal {
   @layout.tiers.find_where(it => it.name == name) else fail :unknown_tier(name)
@@ -339,9 +400,4 @@ fn commit(edit layout: Layout, change: Change) fails Refusal {
 
   // allow(slow-guard): The loop is over the change, which is gone through anyway.
   if layout.apply(change) is some(violation) { fail report.explain(layout, violation) }
-}
-
-fn Sequence.describe_all(self, take extents: List<Extent>) -> List<Span> {
-  span_set.sort_extents(edit extents)
-  extents.map(extent => report.describe(@layout, extent.id))
 }

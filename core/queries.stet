@@ -1,9 +1,10 @@
 // Finds the spans of a tier that stand in some relation to a span or a position, in no particular
 // order.
 
-import ./span_set { Extent, SpanSet }
+import ./span_set { Extent, SpanSet, has_no_repeats, is_found_or_late }
 
 pub fn containing(spans: SpanSet, tier: Size, span: Extent) -> List<Extent> {
+  claim has_no_repeats(result)
   claim every it: Extent {
     result.has(it)
       == (is_other(spans, tier, span, it) and it.start <= span.start and span.end <= it.end)
@@ -14,6 +15,7 @@ pub fn containing(spans: SpanSet, tier: Size, span: Extent) -> List<Extent> {
 }
 
 pub fn inside(spans: SpanSet, tier: Size, span: Extent) -> List<Extent> {
+  claim has_no_repeats(result)
   claim every it: Extent {
     result.has(it)
       == (is_other(spans, tier, span, it) and span.start <= it.start and it.end <= span.end)
@@ -23,6 +25,7 @@ pub fn inside(spans: SpanSet, tier: Size, span: Extent) -> List<Extent> {
 }
 
 pub fn overlapping(spans: SpanSet, tier: Size, span: Extent) -> List<Extent> {
+  claim has_no_repeats(result)
   claim every it: Extent {
     result.has(it)
       == (is_other(spans, tier, span, it) and max(it.start, span.start) < min(it.end, span.end))
@@ -33,19 +36,47 @@ pub fn overlapping(spans: SpanSet, tier: Size, span: Extent) -> List<Extent> {
 
 // With a limit, returns those that come first in reading order.
 pub fn following(spans: SpanSet, tier: Size, span: Extent, limit: Size?) -> List<Extent> {
-  claim if limit is none {
-    every it: Extent {
-      result.has(it) == (is_other(spans, tier, span, it) and it.start >= span.end)
+  claim has_no_repeats(result)
+    and every it in result { is_other(spans, tier, span, it) and it.start >= span.end }
+  claim if limit is some(most) { result.size <= most }
+  claim every it: Extent {
+    if is_other(spans, tier, span, it) and it.start >= span.end {
+      result.has(it) or (limit == result.size and every other in result { other.precedes(it) })
     }
   }
 
   var found = spans.starting_from(tier, span.end, limit)
   if limit is some(most) {
+    spec unsorted = found
     span_set.sort_extents(edit found)
+    prove every it: Extent {
+      if is_found_or_late(unsorted, limit, it) { is_found_or_late(found, limit, it) }
+    }
+
+    proof first_ones_come_first(found, most)
     found.truncate(most)
   }
 
   found
+}
+
+proof fn first_ones_come_first(sorted: [Extent], most: Size) {
+  require every j in 0..sorted.size {
+    every i in 0..j { sorted[i].precedes(sorted[j]) }
+  }
+
+  claim every it: Extent {
+    if is_found_or_late(sorted, most, it) and not sorted[..min(most, sorted.size)].has(it) {
+      most <= sorted.size and every i in 0..most { sorted[i].precedes(it) }
+    }
+  } by {
+    prove every i in 0..sorted.size {
+      if not sorted[i].precedes(it) { sorted.count(other => other.precedes(it)) <= i }
+    } by {
+      prove sorted[i..].count(other => other.precedes(it)) == 0
+      prove sorted == sorted[..i] + sorted[i..]
+    }
+  }
 }
 
 // Returns the spans that start or end at a position.

@@ -5,7 +5,7 @@ import ./layout { Layout }
 import ./meaning { are_apart, is_inside, is_parent_tier }
 import ./queries
 import ./rules { Violation }
-import ./span_set { Extent, SpanId }
+import ./span_set { Extent, SpanId, has_no_repeats }
 
 // A copy of a span, which later edits don't change. It covers the tokens from `start` up to but not
 // including `end`.
@@ -73,6 +73,67 @@ pub fn describe(layout: Layout, id: SpanId) -> Span {
   extent = span.extent
   tier = layout.tiers[extent.tier].name
   Span { id, tier, start: extent.start, end: extent.end, label: span.label }
+}
+
+// Whether a list has just the spans that match, once each, by start, then end, then age.
+pub spec fn is_answer(layout: Layout, found: [Span], matches: fn(Span) -> Bool) -> Bool {
+  is_in_order(found) and every it: Span { found.has(it) == (is_shown(layout, it) and matches(it)) }
+}
+
+// The same, except that it stops at the limit, if there is one.
+pub spec fn is_answer_up_to(
+  layout: Layout,
+  found: [Span],
+  limit: Size?,
+  matches: fn(Span) -> Bool,
+) -> Bool {
+  is_in_order(found)
+    and (every it in found { is_shown(layout, it) and matches(it) })
+    and found.size <= (limit else found.size)
+    and every it: Span {
+      if is_shown(layout, it) and matches(it) {
+        found.has(it) or (limit == found.size and every other in found { comes_before(other, it) })
+      }
+    }
+}
+
+spec fn is_in_order(spans: [Span]) -> Bool {
+  opaque
+  every j in 0..spans.size {
+    every i in 0..j { comes_before(spans[i], spans[j]) }
+  }
+}
+
+spec fn comes_before(a: Span, b: Span) -> Bool {
+  if a.start != b.start {
+    a.start < b.start
+  } else if a.end != b.end {
+    a.end < b.end
+  } else {
+    Int(a.id) < Int(b.id)
+  }
+}
+
+// Returns the spans in reading order.
+pub fn describe_all(layout: Layout, take extents: List<Extent>) -> List<Span> {
+  proved require has_no_repeats(extents) and every it in extents { layout.spans.has(it) }
+  claim is_in_order(result) and result.size == (old extents).size
+  claim every it in result {
+    is_shown(layout, it)
+      and layout.spans.by_id.get(it.id) is some(span)
+      and (old extents).has(span.extent)
+  }
+
+  claim every it: Span {
+    if is_shown(layout, it)
+        and layout.spans.by_id.get(it.id) is some(span)
+        and (old extents).has(span.extent) {
+      result.has(it)
+    }
+  }
+
+  span_set.sort_extents(edit extents)
+  extents.map(extent => describe(layout, extent.id))
 }
 
 // Picks the span to blame for a violation, among those that were there before the edit.

@@ -19,8 +19,25 @@ pub spec fn Extent.overlaps(self, start: Int, end: Int) -> Bool { @start < end a
 
 pub spec fn has_no_repeats(extents: [Extent]) -> Bool { extents.all_distinct(it => it.id) }
 
+pub spec fn Extent.precedes(self, other: Extent) -> Bool {
+  @start < other.start
+    or (@start == other.start
+      and (@end < other.end or (@end == other.end and Int(@id) < Int(other.id))))
+}
+
+// Whether a span is among those found, or else at least `limit` of them come before it.
+pub spec fn is_found_or_late(found: [Extent], limit: Size?, span: Extent) -> Bool {
+  found.has(span) or (limit is some(most) and found.count(it => it.precedes(span)) >= most)
+}
+
 // Puts extents in reading order.
 pub fn sort_extents(edit extents: List<Extent>) {
+  proved require has_no_repeats(extents)
+  claim is_permutation(extents, old extents) and has_no_repeats(extents)
+  claim every j in 0..extents.size {
+    every i in 0..j { extents[i].precedes(extents[j]) }
+  }
+
   extents.sort_by(extent => (extent.start, extent.end, Int(extent.id)))
 }
 
@@ -171,7 +188,7 @@ pub fn SpanSet.starting_from(self, tier: Size, position: Size, limit: Size?) -> 
   claim has_no_repeats(result)
   claim every it in result { @has(it) and it.tier == tier and it.start >= position }
   claim every it: Extent {
-    if limit is none and @has(it) and it.tier == tier and it.start >= position { result.has(it) }
+    if @has(it) and it.tier == tier and it.start >= position { is_found_or_late(result, limit, it) }
   }
 
   var found = List<Extent>()
@@ -179,12 +196,8 @@ pub fn SpanSet.starting_from(self, tier: Size, position: Size, limit: Size?) -> 
     invariant has_no_repeats(found)
     invariant every it in found { @has(it) and @bands[..at].has(band_of(it)) }
     invariant every it: Extent {
-      if limit is none
-          and @has(it)
-          and it.tier == tier
-          and it.start >= position
-          and @bands[..at].has(band_of(it)) {
-        found.has(it)
+      if @has(it) and it.tier == tier and it.start >= position and @bands[..at].has(band_of(it)) {
+        is_found_or_late(found, limit, it)
       }
     }
 
@@ -207,9 +220,14 @@ fn SpanSet.add_starting_from(
     (old found).has(it) or (@has(it) and band_of(it) == band and it.start >= position)
   }
 
-  claim every it in old found { found.has(it) }
   claim every it: Extent {
-    if limit is none and @has(it) and band_of(it) == band and it.start >= position { found.has(it) }
+    if is_found_or_late(old found, limit, it) { is_found_or_late(found, limit, it) }
+  }
+
+  claim every it: Extent {
+    if @has(it) and band_of(it) == band and it.start >= position {
+      is_found_or_late(found, limit, it)
+    }
   }
 
   for taken, entry in @entries_in(band, position, Int.max_value()) {
@@ -228,10 +246,15 @@ fn SpanSet.add_starting_from(
       (old found).has(it) or (@has(it) and band_of(it) == band and it.start >= position)
     }
 
-    invariant every it in old found { found.has(it) }
+    invariant every it: Extent {
+      if is_found_or_late(old found, limit, it) { is_found_or_late(found, limit, it) }
+    }
+
     invariant every it: Extent {
       if @has(it) and band_of(it) == band and it.start >= position {
-        found.has(it) or _rest.entries().any(left => left.key == key_of(it))
+        found.has(it)
+          or (_rest.entries().any(left => left.key == key_of(it))
+            and found.count(other => other.precedes(it)) >= taken)
       }
     }
 
