@@ -1,8 +1,11 @@
 // This file is only here for its proofs. They say what a user can count on in any sequence, in
-// terms of tokens, as a check on the way that core/meaning.stet words the rules.
+// terms of tokens and of the public calls, as a check on the way that core/meaning.stet,
+// core/outcomes.stet and core/refusals.stet word the rules.
 
 import ./core/layout { Layout }
-import ./core/span_set { Extent }
+import ./core/report { Span }
+import ./core/span_set { Extent, SpanId }
+import ./tiers { Sequence }
 
 spec fn is_at(layout: Layout, tier: Int, token: Int, span: Extent) -> Bool {
   layout.spans.has(span) and span.tier == tier and span.start <= token < span.end
@@ -27,4 +30,53 @@ pub proof fn no_token_is_skipped(layout: Layout, tier: Size, parent: Extent, tok
   claim any child: Extent {
     is_at(layout, tier, token, child) and parent.start <= child.start and child.end <= parent.end
   }
+}
+
+// Each of the next four makes an edit, and returns whether a user's work came through it.
+pub fn adding_loses_no_label(
+  edit text: Sequence<Char>,
+  other: SpanId,
+  tier: Str,
+  start: Int,
+  end: Int,
+) -> Bool {
+  claim result
+
+  span = text.get(other) else return true
+  _ = text.add(tier, start, end, "new") catch _ {}
+  span.label == "" or text.get(other) == span
+}
+
+pub fn removing_loses_no_other_label(edit text: Sequence<Char>, other: SpanId, id: SpanId) -> Bool {
+  claim result
+
+  span = text.get(other) else return true
+  text.remove(id) catch _ {}
+  other == id or span.label == "" or text.get(other) == span
+}
+
+pub fn joining_loses_no_third_span(
+  edit text: Sequence<Char>,
+  other: SpanId,
+  first: SpanId,
+  second: SpanId,
+) -> Bool {
+  claim result
+
+  span = text.get(other) else return true
+  text.join(first, second, "joined") catch _ {}
+  other == first or other == second or text.get(other) == span
+}
+
+pub fn splitting_loses_no_label(
+  edit text: Sequence<Char>,
+  other: SpanId,
+  id: SpanId,
+  position: Int,
+) -> Bool {
+  claim result
+
+  span = text.get(other) else return true
+  _ = text.split(id, position) catch _ {}
+  text.get(other) is some(part) and (part == span or part == Span { ..span, end: position })
 }

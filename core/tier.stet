@@ -16,6 +16,13 @@ pub table Rule.may_overlap(self) -> Bool {
 }
 
 pub fn Rule.parent(self) -> Str? {
+  // Other claims call this, so it has one of its own.
+  claim match result {
+    some(name) =>
+      self == :within(name) or self == :overlapping_within(name) or self == :divides(name)
+    none => self is :overlapping | :disjoint
+  }
+
   match self {
     :overlapping | :disjoint => none
     :within(name) | :overlapping_within(name) | :divides(name) => name
