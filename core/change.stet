@@ -139,10 +139,6 @@ pub fn Change.gaps(
   if start >= end { return gaps }
   extents = @overlapping(before, tier, start, end).sorted_by(it => it.start)
 
-  prove every it: Extent {
-    if @has(before, it) and it.tier == tier and it.overlaps(start, end) { extents.has(it) }
-  }
-
   for at, extent in extents {
     invariant start <= covered_to and every it in extents[..at] { it.end <= covered_to }
 
@@ -151,9 +147,6 @@ pub fn Change.gaps(
     }
 
     invariant every gap in gaps { gap.1 <= covered_to }
-    invariant every j in 0..gaps.size {
-      every i in 0..j { gaps[i].1 <= gaps[j].0 }
-    }
 
     invariant every part: Extent {
       if is_vacant(it => @has(before, it), tier, start, end, part) and part.start < covered_to {

@@ -16,8 +16,8 @@ import ./lemmas/sound { only_adds_blanks, orphans_lost_a_parent }
 import ./lemmas/splitting { split_keeps_rules }
 import ./meaning { gives_way_to, is_blank, is_dividing, is_held, is_inside, is_orphan, is_vacant }
 import ./outcomes {
-  are_cut, are_reached, collapses, is_added, is_joined, is_moved, is_reached, is_removed, is_span,
-  is_split, is_taken, uses_boundary,
+  are_cut, collapses, is_added, is_joined, is_moved, is_reached, is_removed, is_span, is_split,
+  is_taken, uses_boundary,
 }
 import ./queries
 import ./refusals { blocks_add, blocks_join, blocks_removal }
@@ -215,15 +215,8 @@ pub fn split(layout: Layout, span: Extent, position: Size, edit change: Change) 
   }
 
   wholes = [span] + straddling_descendants(layout, span, position)
-  prove has_no_repeats(wholes)
-  prove are_reached(layout, span, position, wholes)
   second_ids = cut_all(layout, wholes, position, edit change)
   proof split_keeps_rules(layout, change, span, position, wholes)
-  prove every after: SpanSet {
-    if change.makes(layout.spans, after) {
-      are_cut(layout, it => after.by_id.get(it), wholes, position)
-    }
-  }
 
   second_ids[0]
 }
@@ -240,7 +233,6 @@ fn cut_all(layout: Layout, wholes: [Extent], position: Size, edit change: Change
   var second_ids = List<SpanId>()
   for at, whole in wholes {
     invariant second_ids.size == at and change.next_id == layout.next_id + at
-    invariant every i, id in second_ids { Int(id) == layout.next_id + i }
     invariant are_cut(layout, it => change.get(layout.spans, it), wholes[..at], position)
 
     second_ids.push(change.cut(whole, layout.spans.by_id[whole.id].label, position))
@@ -302,13 +294,11 @@ pub fn join(layout: Layout, kept: Extent, other: Extent, label: Str, edit change
   (start, end) = (min(kept.end, other.end), max(kept.start, other.start))
   below = dividers(layout.tiers, kept.tier)
   for at, divider in below {
-    invariant change.next_id >= layout.next_id
     invariant plans_join(layout, change, kept, other, label, below[..at])
 
     spec earlier = change
     fill_gaps(layout, divider, start, end, edit change)
     proof join_goes_on(layout, earlier, change, kept, other, label, below[..at], divider)
-    prove below[..at + 1] == below[..at] + [divider]
   }
 
   proof join_is_judged(layout, change, kept, other, label, below)
@@ -395,8 +385,6 @@ fn cut_fillers(layout: Layout, tier: Size, place: Place, edit change: Change) {
     } else {
       proof no_filler_straddles(layout, change, tier, place, edges[..at], edge, straddling)
     }
-
-    prove edges[..at + 1] == edges[..at] + [edge]
   }
 }
 
@@ -408,7 +396,6 @@ fn clear_fillers(layout: Layout, place: Place, edit change: Change) {
 
   extents = change.overlapping(layout.spans, place.tier, place.start, place.end)
   for at, extent in extents {
-    invariant change.next_id == (old change).next_id
     invariant every id: SpanId {
       if (old change).get(layout.spans, id) is some(it)
           and it.label == ""
@@ -445,20 +432,10 @@ fn fill_gaps(layout: Layout, tier: Size, start: Size, end: Size, edit change: Ch
         gap = gaps[Int(id) - earlier.next_id]
         change.touched.has(id) and is_span(change.written.by_id.get(id), tier, gap.0, gap.1, "")
       } else {
-        change.touched.has(id) == earlier.touched.has(id)
-          and change.written.by_id.get(id) == earlier.written.by_id.get(id)
+        agree_on(earlier, change, id)
       }
     }
 
     _ = change.create(tier, gap_start, gap_end, "")
-  }
-
-  prove every at, gap in gaps {
-    change.has(layout.spans, Extent {
-      id: SpanId(earlier.next_id + at),
-      tier,
-      start: gap.0,
-      end: gap.1,
-    })
   }
 }

@@ -47,11 +47,7 @@ pub fn following(spans: SpanSet, tier: Size, span: Extent, limit: Size?) -> List
 
   var found = spans.starting_from(tier, span.end, limit)
   if limit is some(most) {
-    spec unsorted = found
     span_set.sort_extents(edit found)
-    prove every it: Extent {
-      if is_found_or_late(unsorted, limit, it) { is_found_or_late(found, limit, it) }
-    }
 
     proof first_ones_come_first(found, most)
     found.truncate(most)
@@ -68,13 +64,6 @@ proof fn first_ones_come_first(sorted: [Extent], most: Size) {
   claim every it: Extent {
     if is_found_or_late(sorted, most, it) and not sorted[..min(most, sorted.size)].has(it) {
       most <= sorted.size and every i in 0..most { sorted[i].precedes(it) }
-    }
-  } by {
-    prove every i in 0..sorted.size {
-      if not sorted[i].precedes(it) { sorted.count(other => other.precedes(it)) <= i }
-    } by {
-      prove sorted[i..].count(other => other.precedes(it)) == 0
-      prove sorted == sorted[..i] + sorted[i..]
     }
   }
 }

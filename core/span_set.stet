@@ -128,7 +128,6 @@ pub fn SpanSet.overlapping(self, tier: Size, start: Size, end: Size) -> List<Ext
 
   var found = List<Extent>()
   for at, band in @bands {
-    invariant has_no_repeats(found)
     invariant every it in found { @has(it) and @bands[..at].has(band_of(it)) }
     invariant every it: Extent {
       if @has(it)
@@ -193,7 +192,6 @@ pub fn SpanSet.starting_from(self, tier: Size, position: Size, limit: Size?) -> 
 
   var found = List<Extent>()
   for at, band in @bands {
-    invariant has_no_repeats(found)
     invariant every it in found { @has(it) and @bands[..at].has(band_of(it)) }
     invariant every it: Extent {
       if @has(it) and it.tier == tier and it.start >= position and @bands[..at].has(band_of(it)) {

@@ -60,19 +60,6 @@ pub fn descendants(tiers: [Tier], top: Size) -> List<(Size, Size)> {
 
   var found = List<(Size, Size)>()
   for index, tier in tiers {
-    invariant every it in found { top < it.0 < index and tiers[it.0].parent == it.1 }
-    invariant every j in 0..found.size {
-      every i in 0..j { found[i].0 < found[j].0 }
-    }
-
-    invariant every done in 0..index {
-      if tiers[done].parent is some(above)
-          and above < done
-          and (above == top or found.any(it => it.0 == above)) {
-        found.has((done, above))
-      }
-    }
-
     parent = tier.parent else continue
     if parent == top or found.any(it => it.0 == parent) { found.push((index, parent)) }
   }
@@ -88,9 +75,6 @@ pub fn dividers(tiers: [Tier], top: Size) -> List<Size> {
 
   var found = List<Size>()
   for index, tier in tiers {
-    invariant found.all_distinct(it => it)
-    invariant every it: Size { found.has(it) == (it < index and is_divider(tiers, it, top)) }
-
     parent = tier.parent else continue
     if tier.rule.is_dividing() and (parent == top or found.has(parent)) { found.push(index) }
   }

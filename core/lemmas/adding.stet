@@ -8,7 +8,6 @@ import ../layout { Layout }
 import ../meaning {
   are_apart, collide, crosses, gives_way_to, is_blank, is_covered, is_disjoint, is_divider,
   is_dividing, is_held, is_inside, is_misaligned, is_orphan, is_parent_tier, is_vacant,
-  straddles_either,
 }
 import ../outcomes { is_added, is_span, makes_way }
 import ../refusals { blocks_add, must_line_up }
@@ -93,13 +92,6 @@ pub proof fn other_tiers_stay(
       is_filled(layout, change, other, place)
     }
   }
-
-  prove every other: Size, part: Extent {
-    if other != tier {
-      is_held(it => change.has(layout.spans, it), other, part)
-        == is_held(it => earlier.has(layout.spans, it), other, part)
-    }
-  }
 }
 
 pub proof fn nothing_is_cut(layout: Layout, change: Change, tier: Size) {
@@ -129,8 +121,6 @@ proof fn labels_match(layout: Layout, change: Change, place: Place, tier: Size) 
         and (now.label == "" or it == was)
     }
   }
-
-  layout_is_sound(layout)
 }
 
 pub proof fn filler_is_cut(
@@ -215,15 +205,6 @@ pub proof fn no_filler_straddles(
   }
 
   claim is_cut_at(layout, change, tier, edges + [edge])
-
-  labels_match(layout, change, place, tier)
-  prove every part: Extent {
-    if part.tier == tier {
-      fits(layout, tier, edges + [edge], part) == fits(layout, tier, edges, part)
-    }
-  } by {
-    prove fits(layout, tier, edges, part) == is_held(it => change.has(layout.spans, it), tier, part)
-  }
 }
 
 pub proof fn fillers_are_cleared(layout: Layout, earlier: Change, change: Change, place: Place) {
@@ -548,8 +529,6 @@ proof fn child_is_held(
   claim has_room(layout, place, above, child) or (above == added.tier and is_inside(child, added))
   claim if is_divider(layout.tiers, child.tier, added.tier) { not crosses(child, added) }
 
-  prove if is_divider(layout.tiers, child.tier, added.tier) { not crosses(child, added) }
-
   if is_new_filler(layout, child, added) {
     prove every parent: Extent {
       if layout.spans.has(parent) and parent.tier == above { are_apart(parent, child) }
@@ -558,21 +537,7 @@ proof fn child_is_held(
     }
   } else {
     prove is_held(it => layout.spans.has(it), child.tier, child)
-    prove is_held(it => layout.spans.has(it), above, child) by { layout_is_sound(layout) }
-    prove if gives_way_to(layout.tiers, above, added.tier)
-        and straddles_either(child, added.start, added.end) {
-      is_marked(layout, child)
-    }
-
-    prove every _, parent in layout.spans.by_id {
-      if parent.extent.tier == above and is_inside(child, parent.extent) {
-        has_room(layout, place, above, child) or (above == added.tier and is_inside(child, added))
-      }
-    } by {
-      if gives_way_to(layout.tiers, above, added.tier) and parent.label == "" {
-        prove not straddles_either(child, added.start, added.end)
-      }
-    }
+    prove is_held(it => layout.spans.has(it), above, child)
   }
 }
 
@@ -591,7 +556,6 @@ proof fn child_is_aligned(
 
   if not is_stuck(layout, child, added) {
     child_is_held(layout, change, place, added, child, parent.tier)
-    prove parent != added
     if layout.spans.has(parent) {
       if is_new_filler(layout, child, added) {
         vacancy_goes_up(layout, child.tier, child, parent)
@@ -603,10 +567,7 @@ proof fn child_is_aligned(
       prove false
     }
 
-    prove gives_way_to(layout.tiers, parent.tier, added.tier)
-    prove has_room(layout, place, parent.tier, child)
     prove is_held(it => change.has(layout.spans, it) and it != added, parent.tier, child)
-    prove false
   }
 }
 
@@ -628,13 +589,9 @@ proof fn token_is_covered(
   if is_covered(it => layout.spans.has(it), tier, token) {
     prove has_room(layout, place, tier, part) or (tier == added.tier and is_inside(part, added))
   } else {
-    prove not is_covered(it => layout.spans.has(it), parent.tier, token) by {
-      layout_is_sound(layout)
-    }
+    prove not is_covered(it => layout.spans.has(it), parent.tier, token)
 
-    prove parent == added or is_new_filler(layout, parent, added)
     prove is_divider(layout.tiers, tier, added.tier) and is_inside(part, added)
-    prove has_room(layout, place, tier, part)
   }
 }
 
@@ -653,8 +610,8 @@ proof fn add_is_blocked(
 
   match violation {
     :overlap(changed, hit) => {
-      prove changed == added
-      prove is_marked(layout, hit)
+      // The blank spans have given way, so the one that's hit is labeled, and was there before.
+      prove changed == added and is_marked(layout, hit)
     }
     :orphan(child) => if child == added {
       prove every it: Extent {
@@ -685,8 +642,6 @@ proof fn add_is_blocked(
       } by {
         token_is_covered(layout, change, place, added, parent, tier, token)
       }
-
-      prove false
     }
   }
 }

@@ -4,7 +4,6 @@ import ../layout { Layout }
 import ../meaning { is_child }
 import ../outcomes { are_cut, are_reached, ends_by, has_fresh_ids, is_added, is_joined, is_split }
 import ../span_set { Extent, Place, SpanId }
-import ./sound { layout_is_sound }
 
 pub proof fn all_end_by(layout: Layout, size: Int) {
   require ends_by(layout, size)
@@ -20,7 +19,6 @@ proof fn span_ends_by(layout: Layout, size: Int, span: Extent) {
   require ends_by(layout, size) and layout.spans.has(span)
   claim span.end <= size
 
-  layout_is_sound(layout)
   prove every parent: Extent {
     if layout.spans.has(parent) and is_child(layout.tiers, span, parent) { parent.end <= size }
   } by {

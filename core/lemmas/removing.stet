@@ -2,7 +2,7 @@
 
 import ../change { Change }
 import ../layout { Layout }
-import ../meaning { crosses, is_child, is_divider, is_dividing, is_orphan, is_parent_tier }
+import ../meaning { crosses, is_child, is_dividing, is_orphan, is_parent_tier }
 import ../outcomes { is_removed, is_taken }
 import ../refusals { blocks_removal, depends_on }
 import ../report { Refusal, is_explanation, is_refusal_of }
@@ -59,6 +59,7 @@ proof fn removal_is_blocked(
   layout_is_sound(layout)
   match violation {
     :orphan(child) => {
+      // With its children, the removal would have taken the orphan too.
       prove not with_children
       orphan_depends(layout, change, span, child)
     }
@@ -74,7 +75,8 @@ proof fn removal_is_blocked(
 
       prove is_dividing(layout.tiers, span.tier) and is_child(layout.tiers, span, parent)
     }
-    else => { prove false }
+    // Taking spans away can't make two of the others meet.
+    :overlap(_, _) | :crossing(_, _) => {}
   }
 }
 
@@ -94,7 +96,6 @@ proof fn orphan_depends(layout: Layout, change: Change, span: Extent, child: Ext
     prove change.touched.has(parent.id)
     if parent != span {
       orphan_depends(layout, change, span, parent)
-      prove is_divider(layout.tiers, parent.tier, span.tier)
       prove every other: Extent {
         if layout.spans.has(other) and other.tier == span.tier { not crosses(parent, other) }
       } by {

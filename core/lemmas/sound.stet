@@ -1,6 +1,6 @@
 // What follows from the rules that every layout obeys, in the forms that the other lemmas use.
 
-import ../change { Change }
+import ../change { Change, agree_on }
 import ../layout { Layout }
 import ../meaning {
   are_apart, collide, crosses, is_child, is_covered, is_divider, is_dividing, is_misaligned,
@@ -48,8 +48,6 @@ pub proof fn orphans_lost_a_parent(layout: Layout, change: Change) {
       }
     }
   }
-
-  layout_is_sound(layout)
 }
 
 pub proof fn dividers_are_aligned(layout: Layout, part: Extent, top: Extent) {
@@ -59,7 +57,6 @@ pub proof fn dividers_are_aligned(layout: Layout, part: Extent, top: Extent) {
     and is_divider(layout.tiers, part.tier, top.tier)
   claim not crosses(part, top)
 
-  layout_is_sound(layout)
   prove every parent: Extent {
     if layout.spans.has(parent) and is_child(layout.tiers, part, parent) { not crosses(part, top) }
   } by {
@@ -76,25 +73,6 @@ pub proof fn vacancy_goes_up(layout: Layout, tier: Size, part: Extent, parent: E
   }
 
   claim are_apart(parent, part)
-
-  layout_is_sound(layout)
-  if not are_apart(parent, part) {
-    prove is_covered(it => layout.spans.has(it), tier, max(parent.start, part.start))
-  }
-}
-
-// Where a span is, each tier that divides its tier has spans too.
-pub proof fn dividers_cover(layout: Layout, tier: Size, top: Extent, token: Size) {
-  decreases tier
-  require layout.spans.has(top)
-    and top.start <= token < top.end
-    and is_divider(layout.tiers, tier, top.tier)
-  claim is_covered(it => layout.spans.has(it), tier, token)
-
-  layout_is_sound(layout)
-  if layout.tiers[tier].parent is some(parent) and parent != top.tier {
-    dividers_cover(layout, parent, top, token)
-  }
 }
 
 // Whether the only difference between two changes is some blank spans, which fill vacant places on
@@ -108,8 +86,7 @@ pub spec fn only_adds_blanks(
   end: Int,
 ) -> Bool {
   (every id: SpanId {
-    (later.touched.has(id) == earlier.touched.has(id)
-        and later.written.by_id.get(id) == earlier.written.by_id.get(id))
+    agree_on(earlier, later, id)
       or (Int(id) >= earlier.next_id
         and later.written.by_id.get(id) is some(span)
         and span.label == ""

@@ -3,7 +3,7 @@
 import ../change { Change }
 import ../layout { Layout }
 import ../meaning {
-  covers, is_aligned, is_covered, is_disjoint, is_exclusive, is_held, is_inside, lies_within, obeys,
+  covers, is_covered, is_disjoint, is_exclusive, is_held, is_inside, lies_within, obeys,
 }
 import ../outcomes { are_cut, are_reached }
 import ../span_set { Extent, SpanId }
@@ -64,7 +64,6 @@ pub proof fn split_keeps_rules(
       prove lies_within(it => layout.spans.has(it), index, parent)
       prove lies_within(it => change.has(layout.spans, it), index, parent)
       if tier.rule is :divides(_) {
-        prove is_aligned(it => change.has(layout.spans, it), index, parent)
         prove covers(it => change.has(layout.spans, it), index, parent)
       }
     }
