@@ -32,6 +32,14 @@ pub proof fn no_token_is_skipped(layout: Layout, tier: Size, parent: Extent, tok
   }
 }
 
+pub fn every_span_can_be_read(text: Sequence<Char>, id: SpanId) -> Bool {
+  claim succeeds and result
+
+  span = text.get(id) else return true
+  tokens = text.tokens_of(id)
+  0 <= span.start < span.end <= text.tokens.size and tokens.size == span.end - span.start
+}
+
 // Each of the next four makes an edit, and returns whether a user's work came through it.
 pub fn adding_loses_no_label(
   edit text: Sequence<Char>,

@@ -42,6 +42,9 @@ pub type Sequence<Token: Owned> { pub readonly tokens: List<Token>, layout: Layo
   claim every pub method { has_fresh_ids(old @layout, @layout) }
 
 pub fn Sequence.new(take tokens: List<Token>) -> Sequence<Token> {
+  claim identical(result.tokens, old tokens)
+  claim result.layout.tiers.is_empty() and result.layout.spans.by_id.is_empty()
+
   Sequence { tokens, layout: Layout.new() }
 }
 
