@@ -273,7 +273,7 @@ pub fn Sequence.tokens_of(self, id: SpanId) -> [Token] fails Refusal {
   }
 
   extent = @find_span(id).extent
-  prove extent.end <= @tokens.size by { all_end_by(@layout, @tokens.size) }
+  proof all_end_by(@layout, @tokens.size)
   @tokens[extent.start..extent.end]
 }
 
