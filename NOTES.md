@@ -18,6 +18,8 @@
 5. Moving a boundary moves it for every span that uses it, on every tier, and moves nothing else.
 6. Splitting a span also splits each of its children, and theirs, that straddles the cut.
 7. A query returns all the spans that match, and no others.
+8. Adding, removing, joining or splitting never loses a labeled span that the call doesn't name,
+   unless it's `remove_with_children`.
 
 ## Other rules that a user would notice
 - A span covers at least one token, so there are no point annotations.
@@ -27,8 +29,8 @@
   relabeled. Its id may go when it gives way.
 - Blank spans only give way to `add` and to their parent's removal. They block a move or a join as
   any span does, and two that touch aren't merged.
-- `add` never cuts a labeled span. It's refused if a new edge would fall inside a labeled span that
-  has to line up with it.
+- `add` only cuts blank spans. It's refused if a new edge would fall inside a labeled span that has
+  to line up with it, or inside a child, other than a blank one, of a blank span that it would cut.
 - A boundary that's moved onto another becomes one with it. To move just one span's edge away, split
   the span and remove a part, or add a span and join the two.
 - If several spans are in the way, the refusal names one. A span that a move would leave with no

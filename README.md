@@ -83,21 +83,48 @@ microseconds (test/scale.stet). Where many spans of one tier overlap at a place,
 at them all, once for each span that it changes.
 
 ## What's proved
-- Every tier obeys its rule after every edit. Each edit is checked around the place that it changes,
-  and that check is proved to accept it exactly when the whole sequence would obey the rules.
-- A refused edit changes nothing.
-- A boundary that's moved moves for every span that starts or ends there, and no other edge or label
-  changes.
-- A split leaves both parts of the span, and of each straddling child of a span that it cuts. Every
-  other span stays where it was.
-- The searches behind `containing`, `inside`, `overlapping`, `spans_in`, `spans` and `following`
-  (without a limit) find all the spans that match, and no others.
+The claims are on the public calls in tiers.stet, and hold for any tiers, spans and arguments.
+core/meaning.stet, core/outcomes.stet and core/refusals.stet define their terms.
+
+**The rules.** Every tier obeys its rule after every edit. No span runs past the last token, no id
+is used again, and an edit never changes the tokens or a tier that's been declared.
+
+**What an edit does.** A refused edit changes nothing. For one that's accepted:
+
+| Call | Outcome | What can block it |
+|-|-|-|
+| `declare` | The tier is added. The only new spans are blank ones on it. | Nothing |
+| `add` | The span is there, under the id that's returned. Only blank spans come, go or change beside it, on its tier if that's a dividing one, and on those that divide it. | A span that it would overlap or have to cut, which is never a blank one. A parent that it would stick out of, or having no parent |
+| `relabel` | That label changes, and nothing else. | Nothing |
+| `move_boundary` | Every edge at the origin moves, and nothing else changes. | A span that would be left with no tokens, or be part of a broken rule |
+| `split` | The span is cut, as is each straddling child of a span that's cut. Each leaves just two parts, with its label. The id that's returned is the span's second part's, and nothing else changes. | Nothing |
+| `join` | The first span covers both, with the new label, and the second is gone. Every other span stays, and only blank ones are added. | A third span that it would overlap, or a parent that it would stick out of |
+| `remove` | The span goes, as do the blank spans that are left with no parent. Nothing else changes. | The parent that it divides, or a child that isn't blank and would have no parent |
+| `remove_with_children` | The same, for all spans that are left with no parent. | The parent that it divides |
+
+**Refusals.** An edit is only refused for a bad argument, or for what's in the last column. Then
+the span that's named is really in the way, for the reason that's given, and is shown as it still is.
+
+**Queries.** Each returns exactly the spans that match, once each and in order, with their tiers'
+names and labels. With a limit, `following` returns the first that many. A query fails only for a
+bad argument. `get`, `tokens_of` and `tiers` return what the sequence holds.
+
+**Where the proofs stop.** They're about calls that return, and don't rule out a panic. They're
+checked for just a few types of token, though the code never looks at a token.
+
+## What's checked at run time
+Each edit is checked against the rules before it's made, around the place that it changes. That
+check is proved to accept it exactly when the whole sequence would obey them. A new tier's blank
+spans go through the same check, and `declare` would panic if they failed it.
 
 ## What's only tested
-Random edits under random tiers are compared with a slow, plain model (tests/model.tests). That and
-the examples in tests/ cover the rest:
-- which span a refusal names, and that edits aren't refused for any other reason
-- what `add`, `relabel`, `join` and the removals do, and where blank spans go
-- that a split keeps the labels, and adds no spans but the second parts
-- the step from a search to its result: the tier's name, the labels, the order, no repeats, and
-  `following`'s limit
+Random edits under random tiers are compared with a slow, plain model (tests/model.tests), on short
+texts and on recordings whose spans have millions of tokens. That and the examples in tests/ cover
+the rest:
+- that no call panics, as it would if a refusal tried to name a span that isn't there yet
+- where one blank span ends and the next begins after `declare`, `add` or `join`
+- which span a refusal names when several are in the way
+- the text of a refusal, and which refusal a query gives for a bad argument
+- that a sequence can be saved and rebuilt
+
+test/scale.stet prints how long the calls take, but nothing fails if they get slower.
