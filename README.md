@@ -96,7 +96,7 @@ is used again, and an edit never changes the tokens or a tier that's been declar
 | `declare` | The tier is added. The only new spans are blank ones on it. | Nothing |
 | `add` | The span is there, under the id that's returned. Only blank spans come, go or change beside it, on its tier if that's a dividing one, and on those that divide it. | A span that it would overlap or have to cut, which is never a blank one. A parent that it would stick out of, or having no parent |
 | `relabel` | That label changes, and nothing else. | Nothing |
-| `move_boundary` | Every edge at the origin moves, and nothing else changes. | A span that would be left with no tokens, or be part of a broken rule |
+| `move_boundary` | Every edge at the origin moves, and nothing else changes. | A span that would be left with no tokens, or one that doesn't move and would be part of a broken rule. Never a gap |
 | `split` | The span is cut, as is each straddling child of a span that's cut. Each leaves just two parts, with its label. The id that's returned is the span's second part's, and nothing else changes. | Nothing |
 | `join` | The first span covers both, with the new label, and the second is gone. Every other span stays, and only blank ones are added. | A third span that it would overlap, or a parent that it would stick out of |
 | `remove` | The span goes, as do the blank spans that are left with no parent. Nothing else changes. | The parent that it divides, or a child that isn't blank and would have no parent |

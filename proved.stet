@@ -88,3 +88,19 @@ pub fn splitting_loses_no_label(
   _ = text.split(id, position) catch _ {}
   text.get(other) is some(part) and (part == span or part == Span { ..span, end: position })
 }
+
+// The span that's in the way of a move is never just the one that the user was moving.
+pub fn a_move_is_blocked_by_a_span_that_stays(
+  edit text: Sequence<Char>,
+  origin: Int,
+  target: Int,
+) -> Bool {
+  claim result
+
+  text.move_boundary(origin, target) catch refusal {
+    :blocked(obstacle, span) = refusal else return true
+    return obstacle == :collapse or (span.start != origin and span.end != origin)
+  }
+
+  true
+}

@@ -11,6 +11,7 @@ import ./lemmas/adding {
   is_cut_at, is_filled, makes_room, no_filler_straddles, nothing_is_cut, other_tiers_stay,
 }
 import ./lemmas/joining { join_goes_on, join_is_judged, plans_join }
+import ./lemmas/moving { only_touches_boundary }
 import ./lemmas/removing { removal_is_judged }
 import ./lemmas/sound { only_adds_blanks, orphans_lost_a_parent }
 import ./lemmas/splitting { split_keeps_rules }
@@ -320,9 +321,12 @@ pub fn move_boundary(layout: Layout, origin: Size, target: Size, edit change: Ch
     change.touched.is_empty() == not uses_boundary(layout.spans, origin)
   }
 
+  claim only_touches_boundary(layout, change, origin)
+
   extents = using_boundary(layout, origin)
   for at, extent in extents {
     invariant every it in extents[..at] { change.touched.has(it.id) }
+    invariant only_touches_boundary(layout, change, origin)
     invariant every id in change.touched {
       is_moved(layout.spans.by_id.get(id), change.written.by_id.get(id), origin, target)
     }

@@ -41,19 +41,21 @@ pub spec fn can_move(layout: Layout, origin: Int, target: Int) -> Bool {
   obeys_all(it => is_moved_to(layout.spans, origin, target, it), layout.tiers)
 }
 
-// Whether, if the move were made, the span that's named would break a rule in the way that's said.
+// Whether the span that's named is one that the move leaves where it is, and if the move were made,
+// would break a rule in the way that's said.
 pub spec fn blocks_move(layout: Layout, origin: Int, target: Int, refusal: Refusal) -> Bool {
   opaque
-  refusal is :blocked(obstacle, span) and is_shown(layout, span) and any moved: Extent {
-    moved.id == span.id
-      and is_moved_to(layout.spans, origin, target, moved)
-      and is_in_the_way(
-        it => is_moved_to(layout.spans, origin, target, it),
-        layout.tiers,
-        obstacle,
-        moved,
-      )
-  }
+  :blocked(obstacle, named) = refusal else return false
+  span = layout.spans.by_id.get(named.id) else return false
+  is_shown(layout, named)
+    and named.start != origin
+    and named.end != origin
+    and is_in_the_way(
+      it => is_moved_to(layout.spans, origin, target, it),
+      layout.tiers,
+      obstacle,
+      span.extent,
+    )
 }
 
 pub spec fn is_in_the_way(
@@ -67,8 +69,8 @@ pub spec fn is_in_the_way(
     :child => is_orphan(has, tiers, span)
       or any parent: Extent { has(parent) and is_misaligned(tiers, span, parent) }
     :parent => any child: Extent { has(child) and sticks_out(has, tiers, child, span) }
-    :gap => any token in span.start..span.end { has_gap(has, tiers, span, token) }
-    :collapse => false
+    // A move never leaves a gap, since the spans on both sides of a boundary go with it.
+    :gap | :collapse => false
   }
 }
 

@@ -185,6 +185,9 @@ fn run(seed: Int, scale: Int, edit seen: Set<Text>) -> Recording {
         expect after == before and before.spans.has(span)
         expect expected.is_to_blame(span.id, obstacle)
         expect expected.comes_first(span, obstacle)
+
+        // Unless it would collapse, the span in the way isn't one that the edit itself changes.
+        expect obstacle == :collapse or expected.spans.has(span)
         seen.add(obstacle.name)
       }
       some(other) => {

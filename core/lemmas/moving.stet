@@ -2,18 +2,28 @@
 
 import ../change { Change }
 import ../layout { Layout }
-import ../meaning { crosses, has_gap, is_orphan }
-import ../outcomes { is_moved, is_moved_to }
+import ../meaning { are_apart, crosses, is_covered, is_dividing, is_orphan, is_parent_tier }
+import ../outcomes { collapses, is_moved, is_moved_to }
 import ../refusals { blocks_move, can_move, is_in_the_way }
 import ../report { Refusal, is_explanation, is_refusal_of }
 import ../rules { Violation }
 import ../span_set { Extent, SpanId }
+import ./sound { layout_is_sound }
 
-pub proof fn move_is_judged(layout: Layout, change: Change, origin: Int, target: Int) {
+pub spec fn only_touches_boundary(layout: Layout, change: Change, origin: Int) -> Bool {
+  every id in change.touched {
+    layout.spans.by_id.get(id) is some(it)
+      and (it.extent.start == origin or it.extent.end == origin)
+  }
+}
+
+pub proof fn move_is_judged(layout: Layout, change: Change, origin: Size, target: Size) {
   require every id: SpanId {
     is_moved(layout.spans.by_id.get(id), change.get(layout.spans, id), origin, target)
   }
 
+  require every _, span in layout.spans.by_id { not collapses(span.extent, origin, target) }
+  require only_touches_boundary(layout, change, origin)
   claim layout.accepts(change) == can_move(layout, origin, target)
   claim every refusal: Refusal {
     if is_refusal_of(layout, change, refusal) { blocks_move(layout, origin, target, refusal) }
@@ -36,8 +46,8 @@ pub proof fn move_is_judged(layout: Layout, change: Change, origin: Int, target:
 proof fn move_is_blocked(
   layout: Layout,
   change: Change,
-  origin: Int,
-  target: Int,
+  origin: Size,
+  target: Size,
   violation: Violation,
   refusal: Refusal,
 ) {
@@ -49,12 +59,18 @@ proof fn move_is_blocked(
     change.has(layout.spans, it) == is_moved_to(layout.spans, origin, target, it)
   }
 
+  require every _, span in layout.spans.by_id { not collapses(span.extent, origin, target) }
+  require only_touches_boundary(layout, change, origin)
   require violation.is_real(layout.tiers, layout.spans, change)
     and is_explanation(layout, violation, refusal)
   claim blocks_move(layout, origin, target, refusal)
 
+  layout_is_sound(layout)
   match violation {
-    :overlap(_, other) => {
+    :overlap(changed, other) => {
+      prove layout.spans.has(source(layout, changed)) and layout.spans.has(source(layout, other))
+      prove are_apart(source(layout, changed), source(layout, other))
+      prove layout.spans.has(other) and other.start != origin and other.end != origin
       prove is_in_the_way(
         it => is_moved_to(layout.spans, origin, target, it),
         layout.tiers,
@@ -63,20 +79,19 @@ proof fn move_is_blocked(
       )
     }
     :gap(parent, token) => {
-      prove has_gap(
-        it => is_moved_to(layout.spans, origin, target, it),
-        layout.tiers,
-        parent,
-        token,
-      )
-      prove is_in_the_way(
-        it => is_moved_to(layout.spans, origin, target, it),
-        layout.tiers,
-        :gap,
-        parent,
-      )
+      prove every tier: Size {
+        if is_dividing(layout.tiers, tier) and is_parent_tier(layout.tiers, parent.tier, tier) {
+          is_covered(it => is_moved_to(layout.spans, origin, target, it), tier, token)
+        }
+      } by {
+        move_leaves_no_gap(layout, origin, target, parent, tier, token)
+      }
+
+      prove false
     }
     :crossing(child, parent) => {
+      prove layout.spans.has(source(layout, child)) and layout.spans.has(source(layout, parent))
+      prove not crosses(source(layout, child), source(layout, parent))
       prove is_in_the_way(
         it => is_moved_to(layout.spans, origin, target, it),
         layout.tiers,
@@ -115,6 +130,53 @@ proof fn move_is_blocked(
             parent.extent,
           )
       }
+    }
+  }
+}
+
+// Where a span was before the move.
+spec fn source(layout: Layout, moved: Extent) -> Extent {
+  layout.spans.by_id.get(moved.id)?.extent else moved
+}
+
+proof fn move_leaves_no_gap(
+  layout: Layout,
+  origin: Size,
+  target: Size,
+  parent: Extent,
+  tier: Size,
+  token: Int,
+) {
+  require every _, span in layout.spans.by_id { not collapses(span.extent, origin, target) }
+  require is_moved_to(layout.spans, origin, target, parent) and parent.start <= token < parent.end
+  require is_dividing(layout.tiers, tier) and is_parent_tier(layout.tiers, parent.tier, tier)
+  claim is_covered(it => is_moved_to(layout.spans, origin, target, it), tier, token)
+
+  layout_is_sound(layout)
+  was = source(layout, parent)
+  prove layout.spans.has(was)
+
+  // A token that the boundary passes goes to the child that was on the boundary's other side.
+  taken_from = if origin <= token < target {
+    origin - 1
+  } else if target <= token < origin {
+    origin
+  } else {
+    token
+  }
+
+  prove if was.start <= taken_from < was.end {
+    is_covered(it => layout.spans.has(it), tier, taken_from)
+  }
+
+  prove if was.start <= token < was.end { is_covered(it => layout.spans.has(it), tier, token) }
+  prove every child: Extent {
+    if layout.spans.has(child) {
+      is_moved_to(layout.spans, origin, target, Extent {
+        ..child,
+        start: if child.start == origin { target } else { child.start },
+        end: if child.end == origin { target } else { child.end },
+      })
     }
   }
 }
