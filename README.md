@@ -94,7 +94,7 @@ is used again, and an edit never changes the tokens or a tier that's been declar
 | Call | Outcome | What can block it |
 |-|-|-|
 | `declare` | The tier is added. The only new spans are blank ones on it. | Nothing |
-| `add` | The span is there, under the id that's returned. Only blank spans come, go or change beside it, on its tier if that's a dividing one, and on those that divide it. | A span that it would overlap or have to cut, which is never a blank one. A parent that it would stick out of, or having no parent |
+| `add` | The span is there, under the id that's returned. Only blank spans come, go or change beside it, on its tier if that's a dividing one, and on those that divide it. A blank span's id only stays with a part of it. | A span that it would overlap or have to cut, which is never a blank one. A parent that it would stick out of, or having no parent |
 | `relabel` | That label changes, and nothing else. | Nothing |
 | `move_boundary` | Every edge at the origin moves, and nothing else changes. | A span that would be left with no tokens, or one that doesn't move and would be part of a broken rule. Never a gap |
 | `split` | The span is cut, as is each straddling child of a span that's cut. Each leaves just two parts, with its label. The id that's returned is the span's second part's, and nothing else changes. | Nothing |

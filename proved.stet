@@ -89,6 +89,22 @@ pub fn splitting_loses_no_label(
   text.get(other) is some(part) and (part == span or part == Span { ..span, end: position })
 }
 
+// An id that a user kept, even a blank span's, doesn't come to mean some other span.
+pub fn adding_gives_no_id_away(
+  edit text: Sequence<Char>,
+  other: SpanId,
+  tier: Str,
+  start: Int,
+  end: Int,
+) -> Bool {
+  claim result
+
+  was = text.get(other) else return true
+  _ = text.add(tier, start, end, "new") catch _ {}
+  now = text.get(other) else return true
+  now.tier == was.tier and was.start <= now.start and now.end <= was.end
+}
+
 // The span that's in the way of a move is never just the one that the user was moving.
 pub fn a_move_is_blocked_by_a_span_that_stays(
   edit text: Sequence<Char>,

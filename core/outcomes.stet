@@ -3,7 +3,7 @@
 
 import ./layout { Layout }
 import ./meaning {
-  gives_way_to, is_blank, is_child, is_divider, is_dividing, is_orphan, straddles_either,
+  gives_way_to, is_blank, is_child, is_divider, is_dividing, is_inside, is_orphan, straddles_either,
 }
 import ./span_set { Extent, Labeled, Place, SpanId, SpanSet, has_no_repeats }
 import ./tier { Rule }
@@ -190,6 +190,7 @@ pub spec fn is_added(before: Layout, after: SpanSet, place: Place, label: Str, i
 
 // Whether an id may come to have the span `now`, or none, when a span is added. It has to be a new
 // id, or that of a blank span that the added one overlaps on its own tier or cuts on a tier below.
+// An id that isn't new can only stay with a part of the span that had it.
 pub spec fn makes_way(before: Layout, id: SpanId, now: Labeled?, place: Place) -> Bool {
   Place { tier, start, end } = place
   is_free = match before.spans.by_id.get(id) {
@@ -203,7 +204,14 @@ pub spec fn makes_way(before: Layout, id: SpanId, now: Labeled?, place: Place) -
   }
 
   span = now else return is_free
-  is_free and is_blank(before.tiers, span) and gives_way_to(before.tiers, span.extent.tier, tier)
+  is_free
+    and is_blank(before.tiers, span)
+    and gives_way_to(before.tiers, span.extent.tier, tier)
+    and if before.spans.by_id.get(id) is some(was) {
+      span.extent.tier == was.extent.tier and is_inside(span.extent, was.extent)
+    } else {
+      true
+    }
 }
 
 // The tier comes after the others, whose spans are as they were. If it has any itself, they're
