@@ -107,7 +107,7 @@ the span that's named is really in the way, for the reason that's given, and is 
 
 **Queries.** Each returns exactly the spans that match, once each and in order, with their tiers'
 names and labels. With a limit, `following` returns the first that many. A query fails only for a
-bad argument. `get`, `tokens_of` and `tiers` return what the sequence holds.
+bad argument, which it names. `get`, `tokens_of` and `tiers` return what the sequence holds.
 
 **Where the proofs stop.** They're about calls that return, and don't rule out a panic. They're
 checked for just a few types of token, though the code never looks at a token.
@@ -124,7 +124,7 @@ the rest:
 - that no call panics, as it would if a refusal tried to name a span that isn't there yet
 - where one blank span ends and the next begins after `declare`, `add` or `join`
 - which span a refusal names when several are in the way
-- the text of a refusal, and which refusal a query gives for a bad argument
+- the text of a refusal
 - that a sequence can be saved and rebuilt
 
 test/scale.stet prints how long the calls take, but nothing fails if they get slower.

@@ -197,7 +197,11 @@ pub fn Sequence.join(edit self, first: SpanId, second: SpanId, label: Str) fails
 
   claim if before.spans.by_id.get(first) is some(a) and before.spans.by_id.get(second) is some(b) {
     if first == second or a.extent.tier != b.extent.tier {
-      fails :bad_join(one, two) and one.id == first and two.id == second
+      fails :bad_join(one, two)
+        and one.id == first
+        and two.id == second
+        and is_shown(before, one)
+        and is_shown(before, two)
     } else if fails refusal {
       blocks_join(before, a.extent, b.extent, refusal)
     } else {
@@ -280,6 +284,7 @@ pub fn Sequence.tokens_of(self, id: SpanId) -> [Token] fails Refusal {
 // Returns all of a tier's spans. Like every query, it orders them by start, then end, then age.
 pub fn Sequence.spans(self, tier_name: Str) -> List<Span> fails Refusal {
   claim succeeds == @has_tier(tier_name)
+  claim if fails refusal { refusal is :unknown_tier(name) and name == tier_name }
   claim if succeeds { is_answer(@layout, result, it => it.tier == tier_name) }
 
   proof all_end_by(@layout, @tokens.size)
@@ -289,6 +294,14 @@ pub fn Sequence.spans(self, tier_name: Str) -> List<Span> fails Refusal {
 // Returns the tier's spans that cover any of the tokens from `start` up to `end`.
 pub fn Sequence.spans_in(self, tier_name: Str, start: Int, end: Int) -> List<Span> fails Refusal {
   claim succeeds == (@has_tier(tier_name) and 0 <= start < end <= @tokens.size)
+  claim if fails refusal {
+    if @has_tier(tier_name) {
+      refusal is :bad_range(first, last) and first == start and last == end
+    } else {
+      refusal is :unknown_tier(name) and name == tier_name
+    }
+  }
+
   claim if succeeds {
     is_answer(
       @layout,
@@ -306,6 +319,7 @@ pub fn Sequence.spans_in(self, tier_name: Str, start: Int, end: Int) -> List<Spa
 // span can be on any tier, and is never in its own result.
 pub fn Sequence.containing(self, tier_name: Str, id: SpanId) -> List<Span> fails Refusal {
   claim succeeds == (@has_tier(tier_name) and @layout.spans.by_id.has(id))
+  claim if fails refusal { @names_what_is_unknown(refusal, tier_name, id) }
   claim if succeeds and @layout.spans.by_id.get(id)?.extent is some(span) {
     is_answer(
       @layout,
@@ -323,6 +337,7 @@ pub fn Sequence.containing(self, tier_name: Str, id: SpanId) -> List<Span> fails
 // Returns the tier's spans that cover only tokens of a span.
 pub fn Sequence.inside(self, tier_name: Str, id: SpanId) -> List<Span> fails Refusal {
   claim succeeds == (@has_tier(tier_name) and @layout.spans.by_id.has(id))
+  claim if fails refusal { @names_what_is_unknown(refusal, tier_name, id) }
   claim if succeeds and @layout.spans.by_id.get(id)?.extent is some(span) {
     is_answer(
       @layout,
@@ -340,6 +355,7 @@ pub fn Sequence.inside(self, tier_name: Str, id: SpanId) -> List<Span> fails Ref
 // Returns the tier's spans that share a token with a span.
 pub fn Sequence.overlapping(self, tier_name: Str, id: SpanId) -> List<Span> fails Refusal {
   claim succeeds == (@has_tier(tier_name) and @layout.spans.by_id.has(id))
+  claim if fails refusal { @names_what_is_unknown(refusal, tier_name, id) }
   claim if succeeds and @layout.spans.by_id.get(id)?.extent is some(span) {
     is_answer(
       @layout,
@@ -360,6 +376,7 @@ pub fn Sequence.overlapping(self, tier_name: Str, id: SpanId) -> List<Span> fail
 pub fn Sequence.following(self, tier_name: Str, id: SpanId, limit: Size? = none) -> List<Span>
     fails Refusal {
   claim succeeds == (@has_tier(tier_name) and @layout.spans.by_id.has(id))
+  claim if fails refusal { @names_what_is_unknown(refusal, tier_name, id) }
   claim if succeeds and @layout.spans.by_id.get(id)?.extent is some(span) {
     is_answer_up_to(@layout, result, limit, it => it.tier == tier_name and it.start >= span.end)
   }
@@ -372,6 +389,14 @@ pub fn Sequence.following(self, tier_name: Str, id: SpanId, limit: Size? = none)
 }
 
 spec fn Sequence.has_tier(self, name: Str) -> Bool { @layout.tiers.any(it => it.name == name) }
+
+spec fn Sequence.names_what_is_unknown(self, refusal: Refusal, tier_name: Str, id: SpanId) -> Bool {
+  match refusal {
+    :unknown_tier(name) => name == tier_name and not @has_tier(name)
+    :unknown_span(unknown) => unknown == id and not @layout.spans.by_id.has(id)
+    else => false
+  }
+}
 
 fn Sequence.find_tier(self, name: Str) -> Size fails Refusal {
   @layout.tiers.find_where(it => it.name == name) else fail :unknown_tier(name)
