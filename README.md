@@ -77,6 +77,7 @@ in core/report.stet.
 The span can be on any tier, and is never in its own result. Results are copies, ordered by start,
 then end, then age. `get(id)` and `tokens_of(id)` read one span. To save a sequence, write out its
 `tokens`, `tiers()` and each tier's `spans`, and to load it, declare and add them in that order.
+The spans then get new ids, so don't save an id to find its span by later.
 
 With a million words and their syllables, an edit or a query of a few spans takes 1 to 10
 microseconds (test/scale.stet). Where many spans of one tier overlap at a place, a call there looks

@@ -230,8 +230,15 @@ test "a sequence can be rebuilt from its tiers and spans" (seed: u32) {
   var seen = Set<Text>()
   recording = run(seed, each(0, 4), edit seen)
   var text = Sequence.new(recording.text.tokens)
+
+  // The tiers can all be declared first, or each just before its spans.
+  declares_first = each(true, false)
+  if declares_first {
+    for (name, rule) in recording.text.tiers() { text.declare(name, rule) }
+  }
+
   for (name, rule) in recording.text.tiers() {
-    text.declare(name, rule)
+    if not declares_first { text.declare(name, rule) }
     for span in recording.text.spans(name) { _ = text.add(name, span.start, span.end, span.label) }
   }
 
