@@ -502,8 +502,6 @@ proof fn trace_span(layout: Layout, prepared: Change, place: Place, added: Exten
     if was.extent.tier == span.tier and is_inside(span, was.extent) and was.label != "" {
       is_marked(layout, span) and not prepared.touched.has(span.id)
     }
-  } by {
-    prove layout.spans.has(was.extent) and span == was.extent
   }
 }
 

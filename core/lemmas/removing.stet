@@ -87,7 +87,6 @@ proof fn orphan_depends(layout: Layout, change: Change, span: Extent, child: Ext
     and is_orphan(it => change.has(layout.spans, it), layout.tiers, child)
   claim depends_on(layout, child, span)
 
-  layout_is_sound(layout)
   prove every parent: Extent {
     if layout.spans.has(parent) and is_child(layout.tiers, child, parent) {
       depends_on(layout, child, span)
