@@ -2,11 +2,19 @@
 
 ## Open questions about the spec
 - **Is a boundary a place, or a thing that spans are attached to?** Here it's a place: all the spans
-  that start or end at a position share it, even on unrelated tiers.
+  that start or end at a position share it, even on unrelated tiers. So once a boundary is moved onto
+  another, moving it back takes both along.
 - **May a parent tier overlap itself?** Here it may. A child belongs to every parent span that
   contains it, and a dividing tier has a boundary at each edge of each parent span.
 - **What divides a parent that nobody has divided yet?** Here a blank span does, so that the rule
   holds from the moment that the tier is declared or the parent is added.
+- **Should a blank span give way to a move or a join?** Here it blocks them as any span does, and two
+  that touch aren't merged. So after a word is split and joined again, its end can't move back past
+  the old cut until its two blank syllables are joined. They could go silently instead, but a user's
+  unlabeled cuts would go with them.
+- **Should an id from another sequence be refused?** Here each sequence counts its ids from 1, so
+  such an id may silently edit an unrelated span. So may one from before a sequence was reloaded, or
+  put back to an earlier copy. To refuse it, each sequence would need an identity of its own.
 - **Can the tokens change?** The spec lists no such edit, so here they can't.
 
 ## Rules that must always hold
@@ -23,12 +31,11 @@
 
 ## Other rules that a user would notice
 - A span covers at least one token, so there are no point annotations.
-- An id is never used again, and means nothing to another sequence, unless that's a later copy.
+- A sequence never uses an id again. A copy of it has the same ids.
 - A tier can't be removed or renamed, and its rule can't change.
 - Any span of a dividing tier whose label is "" counts as blank, even one that the user added or
   relabeled. Its id may go when it gives way.
-- Blank spans only give way to `add` and to their parent's removal. They block a move or a join as
-  any span does, and two that touch aren't merged.
+- Blank spans only give way to `add` and to their parent's removal.
 - `add` only cuts blank spans. It's refused if a new edge would fall inside a labeled span that has
   to line up with it, or inside a child, other than a blank one, of a blank span that it would cut.
 - A boundary that's moved onto another becomes one with it. To move just one span's edge away, split

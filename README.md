@@ -31,9 +31,9 @@ syllables "nana" at 2..7 is in the way: it would be left with no tokens
 ```
 demo/main.stet is a longer program, which draws its tiers after each edit.
 
-Tokens can be of any type. For a recording, `Sequence.new(List.filled(milliseconds, ()))` takes a
-byte for each, or 3.6 MB an hour. A span covers the tokens from `start` up to but not including
-`end`.
+Tokens can be of any type that owns its data, so use `Text` for words and not `Str`. For a
+recording, `Sequence.new(List.filled(milliseconds, ()))` takes a byte for each, or 3.6 MB an hour. A
+span covers the tokens from `start` up to but not including `end`.
 
 ## Rules
 | Rule | The tier's spans |
@@ -79,9 +79,13 @@ then end, then age. `get(id)` and `tokens_of(id)` read one span. To save a seque
 `tokens`, `tiers()` and each tier's `spans`, and to load it, declare and add them in that order.
 The spans then get new ids, so don't save an id to find its span by later.
 
-With a million words and their syllables, an edit or a query of a few spans takes 1 to 10
-microseconds (test/scale.stet). Where many spans of one tier overlap at a place, a call there looks
-at them all, once for each span that it changes.
+With a million words and their syllables, an edit or a query of a few short spans takes 1 to 10
+microseconds (test/scale.stet). Two things take longer:
+- Adding or removing a long span may look at every span under it, even if it changes none of them
+  or is refused. Over 80,000 words, that takes 10 to 30 ms.
+- Where many spans of one tier overlap at a place, a call there looks at them all, once for each
+  span that it changes. If the tier has a child tier, moving a boundary that 4,000 of its spans share
+  takes up to half a second, and twice as many take four times as long.
 
 ## What's proved
 The claims are on the public calls in tiers.stet, and hold for any tiers, spans and arguments.
@@ -110,8 +114,8 @@ the span that's named is really in the way, for the reason that's given, and is 
 names and labels. With a limit, `following` returns the first that many. A query fails only for a
 bad argument, which it names. `get`, `tokens_of` and `tiers` return what the sequence holds.
 
-**Where the proofs stop.** They're about calls that return, and don't rule out a panic. They're
-checked for just a few types of token, though the code never looks at a token.
+**Where the proofs stop.** They're about calls that return, and don't rule out a panic. Each is
+checked for one type of token, though the code never looks at a token.
 
 ## What's checked at run time
 Each edit is checked against the rules before it's made, around the place that it changes. That
