@@ -1,21 +1,7 @@
 # Notes
 
 ## Open questions about the spec
-- **Is a boundary a place, or a thing that spans are attached to?** Here it's a place: all the spans
-  that start or end at a position share it, even on unrelated tiers. So once a boundary is moved onto
-  another, moving it back takes both along.
-- **May a parent tier overlap itself?** Here it may. A child belongs to every parent span that
-  contains it, and a dividing tier has a boundary at each edge of each parent span.
-- **What divides a parent that nobody has divided yet?** Here a blank span does, so that the rule
-  holds from the moment that the tier is declared or the parent is added.
-- **Should a blank span give way to a move or a join?** Here it blocks them as any span does, and two
-  that touch aren't merged. So after a word is split and joined again, its end can't move back past
-  the old cut until its two blank syllables are joined. They could go silently instead, but a user's
-  unlabeled cuts would go with them.
-- **Should an id from another sequence be refused?** Here each sequence counts its ids from 1, so
-  such an id may silently edit an unrelated span. So may one from before a sequence was reloaded, or
-  put back to an earlier copy. To refuse it, each sequence would need an identity of its own.
-- **Can the tokens change?** The spec lists no such edit, so here they can't.
+None.
 
 ## Rules that must always hold
 1. Two spans never overlap on a tier that I said may not overlap itself.
@@ -28,17 +14,40 @@
 7. A query returns all the spans that match, and no others.
 8. Adding, removing, joining or splitting never loses a labeled span that the call doesn't name,
    unless it's `remove_with_children`.
+9. Every tier obeys its rule after a token edit, and a refused one changes nothing, not even the
+   tokens. No other call changes the tokens.
+10. In a token edit, a span keeps exactly those of its old tokens that lie outside the edited range,
+    and never gains an old token.
+11. A token edit loses no span but a blank one unless I asked for that, and then it returns every
+    such span.
 
 ## Other rules that a user would notice
 - A span covers at least one token, so there are no point annotations.
+- A boundary is a place: all the spans that start or end at a position share it, even on unrelated
+  tiers. Two that meet, by a move or a token edit, become one. To move just one span's edge away,
+  split the span and remove a part, or add a span and join the two.
+- A parent tier may overlap itself. A child belongs to every parent span that contains it, and a
+  dividing tier has a boundary at each edge of each parent span.
+- Blank spans fill a dividing tier, from the moment that it's declared or a parent is added.
 - A sequence never uses an id again. A copy of it has the same ids.
+- An id means something only in its own sequence. One from another isn't refused, and may name an
+  unrelated span. So may one from before a sequence was reloaded, or put back to an earlier copy.
 - A tier can't be removed or renamed, and its rule can't change.
 - Any span of a dividing tier whose label is "" counts as blank, even one that the user added or
   relabeled. Its id may go when it gives way.
-- Blank spans only give way to `add` and to their parent's removal.
+- Blank spans only give way to `add`, to their parent's removal and to losing all their tokens. They
+  block a move or a join as any span does, and two that touch aren't merged.
 - `add` only cuts blank spans. It's refused if a new edge would fall inside a labeled span that has
   to line up with it, or inside a child, other than a blank one, of a blank span that it would cut.
-- A boundary that's moved onto another becomes one with it. To move just one span's edge away, split
-  the span and remove a part, or add a span and join the two.
 - If several spans are in the way, the refusal names one. A span that a move would leave with no
   tokens comes first, and otherwise the broken rule is that of the tier that was declared earliest.
+- An insertion shifts the boundaries after it. At its position, the new tokens go to the spans that
+  end there, to those that start there, or by default to neither. Where that leaves them uncovered
+  inside a parent, each dividing tier gets one new blank span. No span blocks an insertion.
+- A replacement keeps the boundaries up to its start, and shifts those from its end on. One strictly
+  inside stays, but no later than the end of the new tokens. A deletion replaces by no tokens.
+- A span that a token edit would leave with no tokens blocks it, unless it's blank or its removal is
+  asked for. Such spans are listed by tier, start, end and age, and a refusal names the first.
+- A span that outlives a token edit keeps its id, tier and label.
+- A token edit's time doesn't grow with the spans that end before it. At the very start of 100,000
+  words and their syllables, it takes well under a second.
