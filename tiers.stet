@@ -20,6 +20,7 @@ import ./core/queries
 import ./core/refusals { blocks_add, blocks_join, blocks_removal, can_move, is_move_refusal }
 import ./core/report { is_answer, is_answer_up_to, is_refusal_of, is_shown }
 import ./core/span_set { Labeled, Place }
+import ./core/splice { Splice }
 import ./core/tier { Tier }
 
 pub type Obstacle = report.Obstacle
@@ -34,9 +35,9 @@ pub type Sequence<Token: Owned> { pub readonly tokens: List<Token>, layout: Layo
   claim every pub method {
     if fails { identical(self, old self) }
   }
-  // No span runs past the last token, and the tokens never change.
+  // No span runs past the last token, and only the token edits change the tokens.
   claim ends_by(@layout, @tokens.size)
-  claim every pub method { identical(@tokens, old @tokens) }
+  claim every pub method except [replace_tokens, delete_tokens] { identical(@tokens, old @tokens) }
   // A tier never goes or changes, and an id is never used again.
   claim every pub method { (old @layout).tiers.is_prefix_of(@layout.tiers) }
   claim every pub method { has_fresh_ids(old @layout, @layout) }
@@ -256,6 +257,39 @@ pub fn Sequence.move_boundary(edit self, origin: Int, target: Int) fails Refusal
   if change.touched.is_empty() { fail :no_boundary(origin) }
   proof move_is_judged(@layout, change, origin, target)
   commit(edit @layout, change)
+}
+
+// Puts new tokens in place of those from `start` up to `end`. Later boundaries shift, and one
+// inside the range stays where it is, but no later than the end of the new tokens.
+//
+// A blank span that's left with no tokens just goes. Any other blocks the edit, unless
+// `remove_emptied` is true. Then those go too, and are returned as they were, by tier and then as a
+// query would order them.
+pub fn Sequence.replace_tokens(
+  edit self,
+  start: Int,
+  end: Int,
+  take tokens: List<Token>,
+  remove_emptied: Bool = false,
+) -> ignorable List<Span> fails Refusal {
+  @check_range(start, end)
+  splice = Splice { start, end, count: tokens.size }
+  emptied = report.describe_emptied(@layout, splice)
+  if not remove_emptied and emptied.first() is some(span) { fail :blocked(:collapse, span) }
+
+  @layout.follow(splice)
+  @tokens.replace_range(start, end, tokens)
+  emptied
+}
+
+// Replaces the tokens from `start` up to `end` by none.
+pub fn Sequence.delete_tokens(
+  edit self,
+  start: Int,
+  end: Int,
+  remove_emptied: Bool = false,
+) -> ignorable List<Span> fails Refusal {
+  @replace_tokens(start, end, [], remove_emptied)
 }
 
 // Returns the span as it is now, or none if it's gone.

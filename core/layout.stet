@@ -4,6 +4,7 @@ import ./change { Change }
 import ./meaning { obeys_all }
 import ./rules { Violation }
 import ./span_set { SpanSet }
+import ./splice { Splice }
 import ./tier { Tier }
 
 pub type Layout {
@@ -50,6 +51,12 @@ pub fn Layout.apply(edit self, change: Change) -> Violation? {
   change.apply_to(edit @spans)
   @next_id = change.next_id
   none
+}
+
+// Has the spans follow an edit to the tokens. That can't break a rule, and may move every span, so
+// it's done in place and isn't checked.
+pub fn Layout.follow(edit self, splice: Splice) {
+  for tier in 0..@tiers.size { splice.move_tier(edit @spans, tier) }
 }
 
 // Adds a tier along with its first spans, or else returns the rule that they would break.

@@ -6,6 +6,7 @@ import ./meaning { are_apart, is_inside, is_parent_tier }
 import ./queries
 import ./rules { Violation }
 import ./span_set { Extent, SpanId, has_no_repeats }
+import ./splice { Splice }
 
 // A copy of a span, which later edits don't change. It covers the tokens from `start` up to but not
 // including `end`.
@@ -134,6 +135,18 @@ pub fn describe_all(layout: Layout, take extents: List<Extent>) -> List<Span> {
 
   span_set.sort_extents(edit extents)
   extents.map(extent => describe(layout, extent.id))
+}
+
+// Returns the spans that a splice would leave with no tokens, apart from blank ones, by tier and
+// then in reading order.
+pub fn describe_emptied(layout: Layout, splice: Splice) -> List<Span> {
+  var found = List<Span>()
+  for index, tier in layout.tiers {
+    spans = describe_all(layout, splice.emptied(layout.spans, index))
+    found.append(spans.filter(it => not (tier.rule.is_dividing() and it.label.is_empty())))
+  }
+
+  found
 }
 
 // Picks the span to blame for a violation, among those that were there before the edit.

@@ -6,10 +6,8 @@ import ./meaning {
   are_apart, collide, covers, crosses, has_gap, is_aligned, is_covered, is_disjoint, is_held,
   is_inside, is_misaligned, is_orphan, lies_within, obeys, obeys_all,
 }
-import ./span_set { Extent, SpanSet }
+import ./span_set { Extent, SpanSet, last_position }
 import ./tier { Tier }
-
-const last_position: Size = 1 << 56
 
 // A broken rule, with the spans as they would be after the change.
 pub type Violation =

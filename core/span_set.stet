@@ -2,6 +2,8 @@
 
 import sorted { Iter, SortedMap }
 
+pub const last_position: Size = 1 << 56
+
 // Identifies a span for as long as it exists. A sequence never uses an id twice.
 pub type SpanId = distinct Int
 

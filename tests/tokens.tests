@@ -1,0 +1,118 @@
+import tiers { Sequence, Span }
+import ./helpers { brief, id_of, letters }
+
+// Returns "banana bread" as one turn and two words, of which only the first has its syllables
+// marked.
+fn transcript() -> Sequence<Char> {
+  var text = letters("banana bread")
+  text.declare("turns", :disjoint)
+  text.declare("words", :within("turns"))
+  text.declare("syllables", :divides("words"))
+  _ = text.add("turns", 0, 12, "A")
+  _ = text.add("words", 0, 6, "banana")
+  _ = text.add("words", 7, 12, "bread")
+  for (start, end, label) in [(0, 2, "ba"), (2, 4, "na"), (4, 6, "na")] {
+    _ = text.add("syllables", start, end, label)
+  }
+
+  text
+}
+
+// Returns ten tokens with two turns that overlap, and the three blank beats that divide them.
+fn crosstalk() -> Sequence<Char> {
+  var text = letters("0123456789")
+  text.declare("turns", :overlapping)
+  text.declare("beats", :divides("turns"))
+  _ = text.add("turns", 0, 5, "A")
+  _ = text.add("turns", 3, 8, "B")
+  text
+}
+
+fn all_spans(text: Sequence<Char>) -> List<Span> { text.tiers().flat_map(it => text.spans(it.0)) }
+
+fn ids(text: Sequence<Char>) -> List<Int> { all_spans(text).map(it => Int(it.id)) }
+
+// Writes the tokens, and then each tier's spans.
+fn picture(text: Sequence<Char>) -> List<Text> {
+  [text.tokens.map(it => "{it}").join("")] + text.tiers().map(it => brief(text.spans(it.0)))
+}
+
+test "replacing by as many tokens moves nothing" {
+  var text = transcript()
+  expect text.replace_tokens(9, 10, ['o']).is_empty()
+  expect text.tokens == "banana broad".char_list()
+  expect all_spans(text) == all_spans(transcript())
+}
+
+test "a longer replacement keeps the boundaries inside it, and shifts the later ones" {
+  var text = transcript()
+  text.replace_tokens(0, 6, "bandanna".char_list())
+  expect picture(text)
+    == ["bandanna bread", "0-14:A", "0-8:banana 9-14:bread", "0-2:ba 2-4:na 4-8:na 9-14:"]
+  expect ids(text) == ids(transcript())
+}
+
+test "boundaries that a deletion brings together become one" {
+  var text = transcript()
+  text.delete_tokens(5, 9)
+  expect picture(text) == ["bananead", "0-8:A", "0-5:banana 5-8:bread", "0-2:ba 2-4:na 4-5:na 5-8:"]
+  text.move_boundary(5, 6)
+  expect picture(text) == ["bananead", "0-8:A", "0-6:banana 6-8:bread", "0-2:ba 2-4:na 4-6:na 6-8:"]
+  expect ids(text) == ids(transcript())
+}
+
+test "a span that would be left with no tokens blocks the edit, unless its removal is asked for" {
+  var text = transcript()
+  last_na = text.spans("syllables")[2]
+  expect text.replace_tokens(0, 6, "bun".char_list()) fails :blocked(:collapse, named)
+    and named == last_na
+  expect text.tokens == transcript().tokens and all_spans(text) == all_spans(transcript())
+
+  expect text.replace_tokens(0, 6, "bun".char_list(), remove_emptied: true) == [last_na]
+  expect picture(text) == ["bun bread", "0-9:A", "0-3:banana 4-9:bread", "0-2:ba 2-3:na 4-9:"]
+  expect text.get(last_na.id) is none
+}
+
+test "deleting every token leaves just the tiers" {
+  var text = transcript()
+  expect text.delete_tokens(0, 12) fails :blocked(:collapse, Span { label: "A", .. })
+
+  lost = text.delete_tokens(0, 12, remove_emptied: true)
+  expect brief(lost) == "0-12:A 0-6:banana 7-12:bread 0-2:ba 2-4:na 4-6:na"
+  expect text.tokens.is_empty() and all_spans(text).is_empty()
+  expect text.tiers() == transcript().tiers()
+}
+
+test "a blank span that's left with no tokens just goes" {
+  var text = crosstalk()
+  expect text.delete_tokens(3, 5, remove_emptied: each(false, true)).is_empty()
+  expect picture(text) == ["01256789", "0-3:A 3-6:B", "0-3: 3-6:"]
+}
+
+test "a span with no label isn't blank unless its tier is a dividing one" {
+  var text = crosstalk()
+  aside = text.add("turns", 8, 10, "")
+  expect text.delete_tokens(8, 10) fails :blocked(:collapse, named) and named.id == aside
+  expect text.delete_tokens(8, 10, remove_emptied: true).map(it => it.id) == [aside]
+}
+
+test "the spans that are lost are ordered by tier, start, end and age" {
+  var text = transcript()
+  text.declare("notes", :overlapping)
+  for (start, end, label) in [(8, 9, "late"), (7, 12, "long"), (7, 9, "old"), (7, 9, "new")] {
+    _ = text.add("notes", start, end, label)
+  }
+
+  bread = id_of(text, "words", "bread")
+  expect text.delete_tokens(6, 12) fails :blocked(:collapse, named) and named.id == bread
+  expect brief(text.delete_tokens(6, 12, remove_emptied: true))
+    == "7-12:bread 7-9:old 7-9:new 7-12:long 8-9:late"
+}
+
+test "a range has to be one or more of the tokens" {
+  var text = transcript()
+  expect text.delete_tokens(4, 4) fails :bad_range(4, 4)
+  expect text.delete_tokens(10, 13) fails :bad_range(10, 13)
+  expect text.replace_tokens(4, 4, ['x']) fails :bad_range(4, 4)
+  expect picture(text) == picture(transcript())
+}
