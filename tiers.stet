@@ -26,6 +26,7 @@ import ./core/tier { Tier }
 pub type Obstacle = report.Obstacle
 pub type Refusal = report.Refusal
 pub type Rule = tier.Rule
+pub type Side = splice.Side
 pub type Span = report.Span
 pub type SpanId = span_set.SpanId
 
@@ -37,7 +38,9 @@ pub type Sequence<Token: Owned> { pub readonly tokens: List<Token>, layout: Layo
   }
   // No span runs past the last token, and only the token edits change the tokens.
   claim ends_by(@layout, @tokens.size)
-  claim every pub method except [replace_tokens, delete_tokens] { identical(@tokens, old @tokens) }
+  claim every pub method except [insert_tokens, replace_tokens, delete_tokens] {
+    identical(@tokens, old @tokens)
+  }
   // A tier never goes or changes, and an id is never used again.
   claim every pub method { (old @layout).tiers.is_prefix_of(@layout.tiers) }
   claim every pub method { has_fresh_ids(old @layout, @layout) }
@@ -257,6 +260,20 @@ pub fn Sequence.move_boundary(edit self, origin: Int, target: Int) fails Refusal
   if change.touched.is_empty() { fail :no_boundary(origin) }
   proof move_is_judged(@layout, change, origin, target)
   commit(edit @layout, change)
+}
+
+// Puts new tokens at a position. Later boundaries shift, so a span that straddles it grows, and
+// `side` says which of those with an edge right there do. Where that leaves the new tokens inside a
+// parent but uncovered on a tier that divides it, they get a blank span.
+pub fn Sequence.insert_tokens(
+  edit self,
+  position: Int,
+  take tokens: List<Token>,
+  side: Side = :neither,
+) fails Refusal {
+  if not 0 <= position <= @tokens.size { fail :bad_position(position) }
+  @layout.follow(Splice { start: position, end: position, count: tokens.size, side })
+  @tokens.replace_range(position, position, tokens)
 }
 
 // Puts new tokens in place of those from `start` up to `end`. Later boundaries shift, and one

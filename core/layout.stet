@@ -3,7 +3,7 @@
 import ./change { Change }
 import ./meaning { obeys_all }
 import ./rules { Violation }
-import ./span_set { SpanSet }
+import ./span_set { Extent, SpanId, SpanSet }
 import ./splice { Splice }
 import ./tier { Tier }
 
@@ -57,6 +57,19 @@ pub fn Layout.apply(edit self, change: Change) -> Violation? {
 // it's done in place and isn't checked.
 pub fn Layout.follow(edit self, splice: Splice) {
   for tier in 0..@tiers.size { splice.move_tier(edit @spans, tier) }
+  if not splice.may_open_gaps() { return }
+
+  // A parent comes before its children, so a new blank span is divided in its turn.
+  for index, tier in @tiers {
+    parent = tier.parent else continue
+    if tier.rule.is_dividing()
+        and splice.is_covered_by(@spans, parent)
+        and not splice.is_covered_by(@spans, index) {
+      end = splice.start + splice.count
+      @spans.put(Extent { id: SpanId(@next_id), tier: index, start: splice.start, end }, "")
+      @next_id += 1
+    }
+  }
 }
 
 // Adds a tier along with its first spans, or else returns the rule that they would break.

@@ -48,7 +48,7 @@ test "a call returns or is refused, whatever numbers it's given" {
   (a, b) = (each(numbers), each(numbers))
   tier = each("words", "syllables", "notes")
   word = id_of(text, "words", "banana")
-  match each(0..8) {
+  match each(0..11) {
     0 => { _ = text.add(tier, a, b, "") }
     1 => text.remove(SpanId(a))
     2 => { _ = text.split(word, a) }
@@ -56,6 +56,9 @@ test "a call returns or is refused, whatever numbers it's given" {
     4 => text.move_boundary(a, b)
     5 => { _ = text.tokens_of(SpanId(a)) }
     6 => { _ = text.spans_in(tier, a, b) }
+    7 => text.insert_tokens(a, ['x'])
+    8 => { _ = text.replace_tokens(a, b, ['x']) }
+    9 => { _ = text.delete_tokens(a, b, remove_emptied: true) }
     else => { _ = text.following(tier, word, Size.of(a)) }
   } catch _ {
     expect text.spans(tier) == banana_bread().spans(tier)

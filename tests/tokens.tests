@@ -1,4 +1,4 @@
-import tiers { Sequence, Span }
+import tiers { Sequence, Side, Span }
 import ./helpers { brief, id_of, letters }
 
 // Returns "banana bread" as one turn and two words, of which only the first has its syllables
@@ -73,7 +73,7 @@ test "a span that would be left with no tokens blocks the edit, unless its remov
   expect text.get(last_na.id) is none
 }
 
-test "deleting every token leaves just the tiers" {
+test "deleting every token leaves just the tiers, and no id is used again" {
   var text = transcript()
   expect text.delete_tokens(0, 12) fails :blocked(:collapse, Span { label: "A", .. })
 
@@ -81,6 +81,11 @@ test "deleting every token leaves just the tiers" {
   expect brief(lost) == "0-12:A 0-6:banana 7-12:bread 0-2:ba 2-4:na 4-6:na"
   expect text.tokens.is_empty() and all_spans(text).is_empty()
   expect text.tiers() == transcript().tiers()
+
+  text.insert_tokens(0, "hi".char_list())
+  turn = text.add("turns", 0, 2, "B")
+  expect picture(text) == ["hi", "0-2:B", "", ""]
+  expect ids(transcript()).all(it => it < Int(turn))
 }
 
 test "a blank span that's left with no tokens just goes" {
@@ -114,5 +119,76 @@ test "a range has to be one or more of the tokens" {
   expect text.delete_tokens(4, 4) fails :bad_range(4, 4)
   expect text.delete_tokens(10, 13) fails :bad_range(10, 13)
   expect text.replace_tokens(4, 4, ['x']) fails :bad_range(4, 4)
+  expect picture(text) == picture(transcript())
+}
+
+test "an insertion can go to the spans before it" {
+  var text = transcript()
+  text.insert_tokens(6, ['s'], :before)
+  expect picture(text)
+    == ["bananas bread", "0-13:A", "0-7:banana 8-13:bread", "0-2:ba 2-4:na 4-7:na 8-13:"]
+  expect ids(text) == ids(transcript())
+}
+
+test "an insertion can go to the spans after it" {
+  var text = transcript()
+  text.insert_tokens(7, "corn".char_list(), :after)
+  expect picture(text)
+    == ["banana cornbread", "0-16:A", "0-6:banana 7-16:bread", "0-2:ba 2-4:na 4-6:na 7-16:"]
+  expect ids(text) == ids(transcript())
+}
+
+test "by default an insertion only goes to the spans that straddle it" {
+  var text = transcript()
+  text.insert_tokens(6, ['s'])
+  expect picture(text)
+    == ["bananas bread", "0-13:A", "0-6:banana 8-13:bread", "0-2:ba 2-4:na 4-6:na 8-13:"]
+  expect ids(text) == ids(transcript())
+}
+
+test "tokens that are inserted between two dividing spans get a blank one" {
+  var text = transcript()
+  text.insert_tokens(2, "ha".char_list(), :neither)
+  expect picture(text)
+    == ["bahanana bread", "0-14:A", "0-8:banana 9-14:bread", "0-2:ba 2-4: 4-6:na 6-8:na 9-14:"]
+
+  blank = Int(text.spans("syllables")[1].id)
+  expect ids(transcript()).all(it => it < blank)
+  expect ids(text).filter(it => it != blank) == ids(transcript())
+}
+
+test "they get one on each of the dividing tiers below too, and on no other" {
+  var text = transcript()
+  text.declare("sounds", :divides("syllables"))
+  text.declare("tones", :within("syllables"))
+  text.declare("morphemes", :divides("words"))
+  text.insert_tokens(2, "ha".char_list())
+  expect picture(text)[4..] == ["0-2: 2-4: 4-6: 6-8: 9-14:", "", "0-8: 9-14:"]
+}
+
+test "an insertion can be at the end of one parent and inside another" {
+  var text = crosstalk()
+  text.insert_tokens(5, ['x', 'y'])
+  expect picture(text) == ["01234xy56789", "0-5:A 3-10:B", "0-3: 3-5: 5-7: 7-10:"]
+}
+
+test "appending for neither side changes no span" {
+  var text = transcript()
+  text.insert_tokens(12, ['!'])
+  expect text.tokens == "banana bread!".char_list()
+  expect all_spans(text) == all_spans(transcript())
+}
+
+test "inserting no tokens changes nothing" {
+  var text = transcript()
+  text.insert_tokens(each(0..=12), [], each(Side.all))
+  expect text.tokens == transcript().tokens and all_spans(text) == all_spans(transcript())
+}
+
+test "an insertion has to be within the sequence, even one of no tokens" {
+  var text = transcript()
+  tokens = each("x", "").char_list()
+  expect text.insert_tokens(13, tokens) fails :bad_position(13)
+  expect text.insert_tokens(-1, tokens) fails :bad_position(-1)
   expect picture(text) == picture(transcript())
 }
