@@ -1,7 +1,7 @@
 // A slow, plain version of the edits and the rules, which shares no code with the package. An edit
 // is made without looking, and the rules are then checked on every span and token.
 
-import tiers { Obstacle, Rule, Span, SpanId }
+import tiers { Obstacle, Rule, Side, Span, SpanId }
 
 // Stands for the id of any span that an edit creates.
 pub const new_id = SpanId(0)
@@ -172,4 +172,38 @@ pub fn Model.move_boundary(edit self, origin: Int, target: Int) {
     if span.start == origin { span.start = target }
     if span.end == origin { span.end = target }
   }
+}
+
+// `size` is the number of tokens afterward.
+pub fn Model.insert_tokens(edit self, position: Int, count: Int, side: Side, size: Int) {
+  for edit span in @spans {
+    if span.start > position or (span.start == position and side != :after) { span.start += count }
+    if span.end > position or (span.end == position and side == :before) { span.end += count }
+  }
+
+  if side == :neither { @fill(size) }
+}
+
+// Removes the spans that are left with no tokens, and returns those that aren't blank.
+pub fn Model.replace_tokens(edit self, start: Int, end: Int, count: Int) -> List<Span> {
+  var kept = List<Span>(), lost = List<Span>()
+  for span in @spans {
+    moved = Span {
+      ..span,
+      start: replaced_edge(span.start, start, end, count),
+      end: replaced_edge(span.end, start, end, count),
+    }
+
+    if moved.start < moved.end { kept.push(moved) } else if not @is_filler(span) { lost.push(span) }
+  }
+
+  @spans = kept
+  lost.sort_by(it => (it.start, it.end, Int(it.id)))
+  @rules.keys().flat_map(tier => lost.filter(it => it.tier == tier))
+}
+
+fn replaced_edge(edge: Int, start: Int, end: Int, count: Int) -> Int {
+  if edge <= start { return edge }
+  if edge >= end { return edge + count - (end - start) }
+  if edge > start + count { start + count } else { edge }
 }

@@ -1,28 +1,32 @@
 // Makes random edits under random tiers, and holds each outcome and each query to the model.
 
 import random { Rng }
-import tiers { Refusal, Rule, Sequence, Span, SpanId }
+import tiers { Refusal, Rule, Sequence, Side, Span, SpanId }
 import ./model { Model, holds, new_id, share_a_token }
 
 // The model goes through its tokens one by one, so it only has a few.
-const size = 24
+const first_size = 24
 
 // Each of the model's tokens stands for a run of the sequence's, which may be very long. `marks`
 // holds the sequence's position for each of the model's.
 data Recording { text: Sequence<()>, marks: List<Int> }
 
-// A run is at most about 16 to the power `scale` tokens long. Most are within two tokens of a power
-// of 16, which is where a span moves to another band of the index.
 fn Recording.new(edit rng: Rng, scale: Int) -> Recording {
   var marks: List<Int> = [0]
-  for at in 0..size {
-    power = 1 << (4 * rng.below(scale + 1))
-    length = pick(edit rng, [1, power - 2, power - 1, power, power + 1, rng.below(power)])
-    marks.push(marks[at] + if scale == 0 { 1 } else { max(length, 1) })
-  }
-
-  Recording { text: Sequence.new(List.filled(marks[size], ())), marks }
+  for at in 0..first_size { marks.push(marks[at] + random_run(edit rng, scale)) }
+  Recording { text: Sequence.new(List.filled(marks[first_size], ())), marks }
 }
+
+// A run is at most about 16 to the power `scale` tokens long. Most are within two tokens of a power
+// of 16, which is where a span moves to another band of the index.
+fn random_run(edit rng: Rng, scale: Int) -> Int {
+  power = 1 << (4 * rng.below(scale + 1))
+  length = pick(edit rng, [1, power - 2, power - 1, power, power + 1, rng.below(power)])
+  if scale == 0 { 1 } else { max(length, 1) }
+}
+
+// Returns the number of the model's tokens.
+fn Recording.size(self) -> Int { @marks.size - 1 }
 
 fn Recording.in_model(self, span: Span) -> Span {
   start = @marks.find(span.start) else panic("no edit put an edge at {span.start}")
@@ -45,7 +49,7 @@ type Edit =
 
 fn pick<T: Copy + Owned>(edit rng: Rng, items: [T]) -> T { items[rng.below(items.size)] }
 
-fn random_edit(edit rng: Rng, model: Model) -> Edit {
+fn random_edit(edit rng: Rng, model: Model, size: Int) -> Edit {
   names = model.rules.keys()
   if names.is_empty() {
     return :declare("t0", pick(edit rng, [Rule.disjoint, :overlapping]))
@@ -100,7 +104,7 @@ fn Recording.perform(edit self, step: Edit) -> SpanId? {
   none
 }
 
-fn predict(edit model: Model, step: Edit) {
+fn predict(edit model: Model, step: Edit, size: Int) {
   match step {
     :declare(name, rule) => model.declare(name, rule, size)
     :add(span) => model.add(span, size)
@@ -160,16 +164,93 @@ fn Recording.check_queries(self, model: Model, span: Span, tier: Str, limit: Siz
   expect @all_in_model(@text.following(tier, span.id, limit)) == later.first_items(limit)
 }
 
+// Returns the marks for `count` runs in place of those from `start` up to `end`. The first ones are
+// as long as those that they replace, so that a boundary that stays is still on its mark.
+fn Recording.spliced_marks(
+  self,
+  edit rng: Rng,
+  scale: Int,
+  start: Int,
+  end: Int,
+  count: Int,
+) -> List<Int> {
+  var marks = copy @marks[..start + 1]
+  for at in start..start + count {
+    marks.push(if at < end { @marks[at + 1] } else { marks[at] + random_run(edit rng, scale) })
+  }
+
+  growth = marks[start + count] - @marks[end]
+  marks + @marks[end + 1..].map(it => it + growth)
+}
+
+fn Recording.insert_at_random(edit self, edit rng: Rng, scale: Int, edit model: Model) {
+  position = rng.below(@size() + 1)
+  count = rng.below(if @size() < first_size { 8 } else { 3 })
+  side = pick(edit rng, Side.all)
+  marks = @spliced_marks(edit rng, scale, position, position, count)
+  tokens = List.filled(marks[position + count] - marks[position], ())
+  @text.insert_tokens(marks[position], tokens, side)
+  @marks = marks
+  model.insert_tokens(position, count, side, @size())
+}
+
+fn Recording.replace_at_random(edit self, edit rng: Rng, scale: Int, edit model: Model) {
+  start = rng.below(@size())
+  end = start + 1 + rng.below(min(@size() - start, pick(edit rng, [3, 8, @size()])))
+  (count, remove_emptied) = (rng.below(5), rng.below(2) == 0)
+  marks = @spliced_marks(edit rng, scale, start, end, count)
+  tokens = List.filled(marks[start + count] - marks[start], ())
+  var expected = copy model
+  lost = expected.replace_tokens(start, end, count)
+
+  returned = (if count == 0 {
+    @text.delete_tokens(@marks[start], @marks[end], remove_emptied)
+  } else {
+    @text.replace_tokens(@marks[start], @marks[end], tokens, remove_emptied)
+  }) catch refusal {
+    expect not remove_emptied
+    expect refusal is :blocked(:collapse, named) and lost.first() == @in_model(named)
+    return
+  }
+
+  expect remove_emptied or lost.is_empty()
+  expect @all_in_model(returned) == lost
+  @marks = marks
+  model = expected
+}
+
+// Inserts, replaces or deletes some tokens, and holds the outcome to the model.
+fn Recording.edit_tokens(edit self, edit rng: Rng, scale: Int, edit used_ids: Set<SpanId>) {
+  var expected = @snapshot()
+  used_ids.extend(expected.spans.map(it => it.id))
+  if @size() == 0 or rng.below(2) == 0 {
+    @insert_at_random(edit rng, scale, edit expected)
+  } else {
+    @replace_at_random(edit rng, scale, edit expected)
+  }
+
+  after = @snapshot()
+  expect @text.tokens.size == @marks[@size()]
+  expect after.rules == expected.rules and after.obeys_rules()
+  expect comparable(after.spans, used_ids) == comparable(expected.spans, used_ids)
+  expect used_ids.all(id => @get(id) == after.spans.first_where(it => it.id == id))
+}
+
 // Returns the recording, and adds to `seen` the kinds of refusal that it met.
 fn run(seed: Int, scale: Int, edit seen: Set<Text>) -> Recording {
   var rng = random.new(u64(seed)), used_ids = Set<SpanId>()
   var recording = Recording.new(edit rng, scale)
   for _ in 0..100 {
+    // The other edits need at least one token.
+    while rng.below(5) == 0 or recording.size() == 0 {
+      recording.edit_tokens(edit rng, scale, edit used_ids)
+    }
+
     before = recording.snapshot()
     used_ids.extend(before.spans.map(it => it.id))
-    step = random_edit(edit rng, before)
+    step = random_edit(edit rng, before, recording.size())
     var expected = copy before, refusal: Refusal? = none
-    predict(edit expected, step)
+    predict(edit expected, step, recording.size())
     returned = recording.perform(step) catch e {
       refusal = e
       none
