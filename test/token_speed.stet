@@ -1,0 +1,71 @@
+// Times the token edits on a long transcript, and panics if they're slower than NOTES.md allows.
+// The first argument is the number of words.
+
+import tiers { Sequence }
+
+const word_size = 8
+
+// Returns one turn of words, each of which has three syllables and a gap after it.
+fn transcript(words: Int) -> Sequence<Char> {
+  var text = Sequence.new(List.filled(words * word_size, 'a'))
+  text.declare("turns", :disjoint)
+  text.declare("words", :within("turns"))
+  text.declare("syllables", :divides("words"))
+  _ = text.add("turns", 0, text.tokens.size, "all")
+  for start in 0..text.tokens.size by word_size {
+    _ = text.add("words", start, start + 6, "word")
+    for at in start..start + 6 by 2 { _ = text.add("syllables", at, at + 2, "syllable") }
+  }
+
+  text
+}
+
+// Returns the time of the quickest of five runs, since a busy machine can hold up any one of them.
+fn timed<E>(what: Str, work: fn() fails E) -> Duration fails E {
+  var best = 1h
+  for _ in 0..5 {
+    started = Clock.monotonic()
+    work()
+    best = min(best, Clock.monotonic() - started)
+  }
+
+  Console.print("{what.pad_end(56)} {best}")
+  best
+}
+
+// Each of these edits changes the turn, which is over all of the words.
+fn edit_the_end(edit text: Sequence<Char>) {
+  for _ in 0..1000 {
+    end = text.tokens.size
+    text.insert_tokens(end, ['x', 'y'], :before)
+    text.replace_tokens(end, end + 2, ['z'])
+    text.delete_tokens(end, end + 1)
+
+    // This gets a blank syllable, which the next line takes away.
+    text.insert_tokens(end - 4, ['x'])
+    text.delete_tokens(end - 4, end - 3)
+  }
+}
+
+fn main() {
+  words = if Env.args() is [arg] { arg.to_int() else panic("not a number") } else { 100_000 }
+  var short = transcript(100), long = transcript(words)
+
+  // The long one's index is deeper. But to look at each span would take a thousand times as long.
+  on_short = timed("5,000 edits at the end of 100 words", () => edit_the_end(edit short))
+  on_long = timed("5,000 edits at the end of {words} words", () => edit_the_end(edit long))
+  if on_long > on_short * 10 {
+    panic("an edit slows down with the spans that end before it")
+  }
+
+  at_start = [
+    timed("insert at the start", () => long.insert_tokens(0, ['x'], :after)),
+    timed("replace at the start", () => { long.replace_tokens(0, 1, ['y', 'z']) }),
+    timed("delete at the start", () => { long.delete_tokens(0, 2) }),
+  ]
+  if at_start.any(it => it > 10us * words) { panic("an edit takes a second for 100,000 words") }
+
+  if long.spans("syllables") != transcript(words).spans("syllables") {
+    panic("the edits didn't undo each other")
+  }
+}
