@@ -9,12 +9,14 @@ pub module
 import ./core/change { Change }
 import ./core/edits
 import ./core/layout { Layout }
-import ./core/lemmas/bounds { add_is_in_bounds, all_end_by, join_is_in_bounds, split_is_in_bounds }
+import ./core/lemmas/bounds {
+  add_is_in_bounds, all_end_by, join_is_in_bounds, splice_is_in_bounds, split_is_in_bounds,
+}
 import ./core/lemmas/moving { move_is_judged }
 import ./core/lemmas/sound { relabel_keeps_rules }
 import ./core/outcomes {
   collapses, ends_by, has_fresh_ids, is_added, is_declared, is_joined, is_moved, is_relabeled,
-  is_removed, is_split, uses_boundary,
+  is_removed, is_spliced, is_split, uses_boundary,
 }
 import ./core/queries
 import ./core/refusals { blocks_add, blocks_join, blocks_removal, can_move, is_move_refusal }
@@ -271,8 +273,26 @@ pub fn Sequence.insert_tokens(
   take tokens: List<Token>,
   side: Side = :neither,
 ) fails Refusal {
+  spec before = old @layout
+
+  // No span can be in the way of an insertion.
+  claim if 0 <= position <= old @tokens.size {
+    succeeds
+      and identical(@tokens, (old @tokens)[..position] + old tokens + (old @tokens)[position..])
+      and is_spliced(before, @layout.spans, Splice {
+        start: position,
+        end: position,
+        count: old tokens.size,
+        side,
+      })
+  } else {
+    fails :bad_position(named) and named == position
+  }
+
   if not 0 <= position <= @tokens.size { fail :bad_position(position) }
-  @layout.follow(Splice { start: position, end: position, count: tokens.size, side })
+  splice = Splice { start: position, end: position, count: tokens.size, side }
+  @layout.follow(splice)
+  proof splice_is_in_bounds(before, @layout, @tokens.size, splice)
   @tokens.replace_range(position, position, tokens)
 }
 
@@ -289,12 +309,21 @@ pub fn Sequence.replace_tokens(
   take tokens: List<Token>,
   remove_emptied: Bool = false,
 ) -> ignorable List<Span> fails Refusal {
+  spec before = old @layout
+
+  claim if succeeds {
+    0 <= start < end <= old @tokens.size
+      and identical(@tokens, (old @tokens)[..start] + old tokens + (old @tokens)[end..])
+      and is_spliced(before, @layout.spans, Splice { start, end, count: old tokens.size })
+  }
+
   @check_range(start, end)
   splice = Splice { start, end, count: tokens.size }
   emptied = report.describe_emptied(@layout, splice)
   if not remove_emptied and emptied.first() is some(span) { fail :blocked(:collapse, span) }
 
   @layout.follow(splice)
+  proof splice_is_in_bounds(before, @layout, @tokens.size, splice)
   @tokens.replace_range(start, end, tokens)
   emptied
 }
@@ -306,6 +335,12 @@ pub fn Sequence.delete_tokens(
   end: Int,
   remove_emptied: Bool = false,
 ) -> ignorable List<Span> fails Refusal {
+  claim if succeeds {
+    0 <= start < end <= old @tokens.size
+      and identical(@tokens, (old @tokens)[..start] + (old @tokens)[end..])
+      and is_spliced(old @layout, @layout.spans, Splice { start, end, count: 0 })
+  }
+
   @replace_tokens(start, end, [], remove_emptied)
 }
 

@@ -1,9 +1,11 @@
 // The tiers and their spans. Every edit goes through this module, which holds it to the rules.
 
 import ./change { Change }
+import ./lemmas/splicing { have_moved, splice_keeps_rules }
 import ./meaning { obeys_all }
+import ./outcomes { is_spliced }
 import ./rules { Violation }
-import ./span_set { Extent, SpanId, SpanSet }
+import ./span_set { SpanSet }
 import ./splice { Splice }
 import ./tier { Tier }
 
@@ -56,20 +58,18 @@ pub fn Layout.apply(edit self, change: Change) -> Violation? {
 // Has the spans follow an edit to the tokens. That can't break a rule, and may move every span, so
 // it's done in place and isn't checked.
 pub fn Layout.follow(edit self, splice: Splice) {
-  for tier in 0..@tiers.size { splice.move_tier(edit @spans, tier) }
-  if not splice.may_open_gaps() { return }
+  claim is_spliced(old self, @spans, splice)
+  claim @tiers == old @tiers and @next_id >= old @next_id
 
-  // A parent comes before its children, so a new blank span is divided in its turn.
-  for index, tier in @tiers {
-    parent = tier.parent else continue
-    if tier.rule.is_dividing()
-        and splice.is_covered_by(@spans, parent)
-        and not splice.is_covered_by(@spans, index) {
-      end = splice.start + splice.count
-      @spans.put(Extent { id: SpanId(@next_id), tier: index, start: splice.start, end }, "")
-      @next_id += 1
-    }
+  for tier in 0..@tiers.size {
+    invariant have_moved(old @spans, @spans, splice, tier)
+
+    splice.move_tier(edit @spans, tier)
   }
+
+  spec moved = @spans
+  splice.fill_gaps(@tiers, edit @spans, edit @next_id)
+  proof splice_keeps_rules(old self, moved, @spans, splice)
 }
 
 // Adds a tier along with its first spans, or else returns the rule that they would break.

@@ -6,7 +6,8 @@ import ./meaning {
   gives_way_to, is_blank, is_child, is_divider, is_dividing, is_inside, is_orphan, straddles_either,
 }
 import ./span_set { Extent, Labeled, Place, SpanId, SpanSet, has_no_repeats }
-import ./tier { Rule }
+import ./splice { Splice }
+import ./tier { Rule, Tier }
 
 pub spec fn uses_boundary(spans: SpanSet, position: Int) -> Bool {
   any it: Extent {
@@ -228,6 +229,61 @@ pub spec fn is_declared(before: Layout, after: Layout, name: Str, rule: Rule) ->
           and span.extent.tier == before.tiers.size
           and is_blank(after.tiers, span))
     }
+}
+
+// Where a token edit puts a span's start.
+pub spec fn spliced_start(splice: Splice, edge: Int) -> Int {
+  if splice.start < splice.end { return replaced_edge(splice, edge) }
+  stays = edge < splice.start or (edge == splice.start and splice.side == :after)
+  if stays { edge } else { edge + splice.count }
+}
+
+pub spec fn spliced_end(splice: Splice, edge: Int) -> Int {
+  if splice.start < splice.end { return replaced_edge(splice, edge) }
+  stays = edge < splice.start or (edge == splice.start and splice.side != :before)
+  if stays { edge } else { edge + splice.count }
+}
+
+spec fn replaced_edge(splice: Splice, edge: Int) -> Int {
+  new_end = splice.start + splice.count
+  if edge <= splice.start { return edge }
+  if edge >= splice.end { return edge + new_end - splice.end }
+  if edge > new_end { new_end } else { edge }
+}
+
+pub spec fn is_emptied(splice: Splice, span: Extent) -> Bool {
+  spliced_start(splice, span.start) >= spliced_end(splice, span.end)
+}
+
+// Whether `now` is what a token edit makes of `was`.
+pub spec fn follows(splice: Splice, was: Labeled, now: Labeled?) -> Bool {
+  Extent { tier, start, end, .. } = was.extent
+  if is_emptied(splice, was.extent) { return now is none }
+  is_span(now, tier, spliced_start(splice, start), spliced_end(splice, end), was.label)
+}
+
+// Whether a span is blank, and covers just the tokens of an insertion for neither side.
+pub spec fn is_blank_for(tiers: [Tier], splice: Splice, span: Labeled) -> Bool {
+  splice.start == splice.end
+    and splice.side == :neither
+    and is_blank(tiers, span)
+    and span.extent.start == splice.start
+    and span.extent.end == splice.start + splice.count
+}
+
+// Every span follows a token edit, and any that's new is a blank one for the new tokens. The tiers'
+// rules then settle which tiers have one.
+pub spec fn is_spliced(before: Layout, after: SpanSet, splice: Splice) -> Bool {
+  opaque
+  every id: SpanId {
+    if before.spans.by_id.get(id) is some(was) {
+      follows(splice, was, after.by_id.get(id))
+    } else if after.by_id.get(id) is some(span) {
+      Int(id) >= before.next_id and is_blank_for(before.tiers, splice, span)
+    } else {
+      true
+    }
+  }
 }
 
 // Whether no span runs past the last token. That follows for dividing tiers, whose spans are inside

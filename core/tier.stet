@@ -35,7 +35,7 @@ pub fn Rule.is_dividing(self) -> Bool { self is :divides(_) }
 pub data Tier { name: Text, rule: Rule, parent: Size? }
   where (parent is none) == (rule is :overlapping | :disjoint)
 
-spec fn are_in_order(tiers: [Tier]) -> Bool {
+pub spec fn are_in_order(tiers: [Tier]) -> Bool {
   every index, tier in tiers {
     if tier.parent is some(parent) { parent < index }
   }

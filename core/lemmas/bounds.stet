@@ -2,8 +2,11 @@
 
 import ../layout { Layout }
 import ../meaning { is_child }
-import ../outcomes { are_cut, are_reached, ends_by, has_fresh_ids, is_added, is_joined, is_split }
+import ../outcomes {
+  are_cut, are_reached, ends_by, has_fresh_ids, is_added, is_joined, is_spliced, is_split,
+}
 import ../span_set { Extent, Place, SpanId }
+import ../splice { Splice }
 
 pub proof fn all_end_by(layout: Layout, size: Int) {
   require ends_by(layout, size)
@@ -86,4 +89,11 @@ pub proof fn join_is_in_bounds(
     and kept.tier == other.tier
     and is_joined(before, after.spans, kept, other, label)
   claim ends_by(after, size) and has_fresh_ids(before, after)
+}
+
+pub proof fn splice_is_in_bounds(before: Layout, after: Layout, size: Int, splice: Splice) {
+  require is_edit(before, after, size)
+  require splice.end <= size and is_spliced(before, after.spans, splice)
+  claim ends_by(after, size - (splice.end - splice.start) + splice.count)
+  claim has_fresh_ids(before, after)
 }
