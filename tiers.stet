@@ -19,8 +19,10 @@ import ./core/outcomes {
   is_removed, is_spliced, is_split, uses_boundary,
 }
 import ./core/queries
-import ./core/refusals { blocks_add, blocks_join, blocks_removal, can_move, is_move_refusal }
-import ./core/report { is_answer, is_answer_up_to, is_refusal_of, is_shown }
+import ./core/refusals {
+  blocks_add, blocks_join, blocks_removal, blocks_splice, can_move, is_move_refusal,
+}
+import ./core/report { are_lost, is_answer, is_answer_up_to, is_refusal_of, is_shown }
 import ./core/span_set { Labeled, Place }
 import ./core/splice { Splice }
 import ./core/tier { Tier }
@@ -311,10 +313,17 @@ pub fn Sequence.replace_tokens(
 ) -> ignorable List<Span> fails Refusal {
   spec before = old @layout
 
-  claim if succeeds {
-    0 <= start < end <= old @tokens.size
+  claim if not 0 <= start < end <= old @tokens.size {
+    fails :bad_range(first, last) and first == start and last == end
+  } else if fails refusal {
+    not remove_emptied
+      and blocks_splice(before, Splice { start, end, count: old tokens.size }, refusal)
+  } else {
+    succeeds
       and identical(@tokens, (old @tokens)[..start] + old tokens + (old @tokens)[end..])
       and is_spliced(before, @layout.spans, Splice { start, end, count: old tokens.size })
+      and are_lost(before, Splice { start, end, count: old tokens.size }, result)
+      and (remove_emptied or result.is_empty())
   }
 
   @check_range(start, end)
@@ -335,10 +344,18 @@ pub fn Sequence.delete_tokens(
   end: Int,
   remove_emptied: Bool = false,
 ) -> ignorable List<Span> fails Refusal {
-  claim if succeeds {
-    0 <= start < end <= old @tokens.size
+  spec before = old @layout
+
+  claim if not 0 <= start < end <= old @tokens.size {
+    fails :bad_range(first, last) and first == start and last == end
+  } else if fails refusal {
+    not remove_emptied and blocks_splice(before, Splice { start, end, count: 0 }, refusal)
+  } else {
+    succeeds
       and identical(@tokens, (old @tokens)[..start] + (old @tokens)[end..])
-      and is_spliced(old @layout, @layout.spans, Splice { start, end, count: 0 })
+      and is_spliced(before, @layout.spans, Splice { start, end, count: 0 })
+      and are_lost(before, Splice { start, end, count: 0 }, result)
+      and (remove_emptied or result.is_empty())
   }
 
   @replace_tokens(start, end, [], remove_emptied)

@@ -7,8 +7,9 @@ import ./meaning {
   is_exclusive, is_inside, is_misaligned, is_orphan, is_parent_tier, obeys_all, straddles_either,
 }
 import ./outcomes { collapses, is_moved_to, uses_boundary }
-import ./report { Obstacle, Refusal, is_shown }
+import ./report { Obstacle, Refusal, is_first_lost, is_shown }
 import ./span_set { Extent, Place, SpanId }
+import ./splice { Splice }
 import ./tier { Tier }
 
 pub spec fn is_move_refusal(
@@ -167,4 +168,9 @@ pub spec fn must_line_up(layout: Layout, span: Extent, added: Extent) -> Bool {
         and is_blank(layout.tiers, parent)
         and gives_way_to(layout.tiers, parent.extent.tier, added.tier)
     })
+}
+
+// A token edit is only blocked by a span that it would lose, and names the first.
+pub spec fn blocks_splice(layout: Layout, splice: Splice, refusal: Refusal) -> Bool {
+  refusal is :blocked(:collapse, named) and is_first_lost(layout, splice, named)
 }

@@ -2,7 +2,8 @@
 
 import ./change { Change }
 import ./layout { Layout }
-import ./meaning { are_apart, is_inside, is_parent_tier }
+import ./meaning { are_apart, is_blank, is_inside, is_parent_tier }
+import ./outcomes { is_emptied }
 import ./queries
 import ./rules { Violation }
 import ./span_set { Extent, SpanId, has_no_repeats }
@@ -137,11 +138,53 @@ pub fn describe_all(layout: Layout, take extents: List<Extent>) -> List<Span> {
   extents.map(extent => describe(layout, extent.id))
 }
 
+// Whether a token edit would leave a span that isn't blank with no tokens.
+pub spec fn is_lost(layout: Layout, splice: Splice, span: Span) -> Bool {
+  is_shown(layout, span)
+    and layout.spans.by_id.get(span.id) is some(it)
+    and is_emptied(splice, it.extent)
+    and not is_blank(layout.tiers, it)
+}
+
+// Whether a list has just the spans that are lost, once each, by tier, start, end and age.
+pub spec fn are_lost(layout: Layout, splice: Splice, found: [Span]) -> Bool {
+  is_in_tier_order(layout, found)
+    and every it: Span { found.has(it) == is_lost(layout, splice, it) }
+}
+
+pub spec fn is_first_lost(layout: Layout, splice: Splice, span: Span) -> Bool {
+  is_lost(layout, splice, span) and every it: Span {
+    if is_lost(layout, splice, it) { it == span or is_listed_before(layout, span, it) }
+  }
+}
+
+spec fn is_in_tier_order(layout: Layout, spans: [Span]) -> Bool {
+  every j in 0..spans.size {
+    every i in 0..j { is_listed_before(layout, spans[i], spans[j]) }
+  }
+}
+
+spec fn is_listed_before(layout: Layout, a: Span, b: Span) -> Bool {
+  tier_of(layout, a) < tier_of(layout, b)
+    or (tier_of(layout, a) == tier_of(layout, b) and comes_before(a, b))
+}
+
+spec fn tier_of(layout: Layout, span: Span) -> Int {
+  layout.spans.by_id.get(span.id)?.extent.tier else 0
+}
+
 // Returns the spans that a splice would leave with no tokens, apart from blank ones, by tier and
 // then in reading order.
 pub fn describe_emptied(layout: Layout, splice: Splice) -> List<Span> {
+  claim are_lost(layout, splice, result)
+
   var found = List<Span>()
   for index, tier in layout.tiers {
+    invariant is_in_tier_order(layout, found)
+    invariant every it: Span {
+      found.has(it) == (is_lost(layout, splice, it) and tier_of(layout, it) < index)
+    }
+
     spans = describe_all(layout, splice.emptied(layout.spans, index))
     found.append(spans.filter(it => not (tier.rule.is_dividing() and it.label.is_empty())))
   }
