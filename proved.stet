@@ -5,7 +5,7 @@
 import ./core/layout { Layout }
 import ./core/report { Span }
 import ./core/span_set { Extent, SpanId }
-import ./tiers { Sequence }
+import ./tiers { Sequence, Side }
 
 spec fn is_at(layout: Layout, tier: Int, token: Int, span: Extent) -> Bool {
   layout.spans.has(span) and span.tier == tier and span.start <= token < span.end
@@ -119,4 +119,83 @@ pub fn a_move_is_blocked_by_a_span_that_stays(
   }
 
   true
+}
+
+// A token that isn't edited is in just the spans that it was in. A span that's gone has none.
+pub fn inserting_keeps_each_token_in_its_spans(
+  edit text: Sequence<Char>,
+  id: SpanId,
+  token: Size,
+  position: Int,
+  tokens: List<Char>,
+  side: Side,
+) -> Bool {
+  claim result
+
+  was = text.get(id) else return true
+  letter = text.tokens.get(token) else return true
+  text.insert_tokens(position, tokens, side) catch _ { return true }
+  now = text.get(id) else return false
+  moved = if token < position { token } else { token + tokens.size }
+  text.tokens[moved] == letter
+    and (now.start <= moved < now.end) == (was.start <= token < was.end)
+    and now.tier == was.tier
+    and now.label == was.label
+}
+
+pub fn replacing_keeps_each_token_in_its_spans(
+  edit text: Sequence<Char>,
+  id: SpanId,
+  token: Size,
+  start: Int,
+  end: Int,
+  tokens: List<Char>,
+  remove_emptied: Bool,
+) -> Bool {
+  claim result
+
+  was = text.get(id) else return true
+  letter = text.tokens.get(token) else return true
+  if start <= token < end { return true }
+  text.replace_tokens(start, end, tokens, remove_emptied) catch _ { return true }
+  moved = if token < start { token } else { token - (end - start) + tokens.size }
+  text.tokens[moved] == letter
+    and (text.get(id) is some(now) and now.start <= moved < now.end)
+      == (was.start <= token < was.end)
+}
+
+// A labeled span only goes if that was asked for, and is then handed back as it was.
+pub fn replacing_loses_no_label_silently(
+  edit text: Sequence<Char>,
+  id: SpanId,
+  start: Int,
+  end: Int,
+  tokens: List<Char>,
+  remove_emptied: Bool,
+) -> Bool {
+  claim result
+
+  was = text.get(id) else return true
+  lost = text.replace_tokens(start, end, tokens, remove_emptied) catch _ {
+    return text.get(id) == was
+  }
+
+  match text.get(id) {
+    some(now) => now.tier == was.tier and now.label == was.label and not lost.has(was)
+    none => was.label == "" or (remove_emptied and lost.has(was))
+  }
+}
+
+pub fn correcting_a_typo_moves_nothing(
+  edit text: Sequence<Char>,
+  id: SpanId,
+  start: Size,
+  tokens: List<Char>,
+) -> Bool {
+  claim result
+
+  if tokens.is_empty() or start + tokens.size > text.tokens.size { return true }
+  was = text.get(id)
+  text.replace_tokens(start, start + tokens.size, tokens) catch _ { return false }
+  text.get(id) == was
 }
