@@ -138,7 +138,6 @@ proof fn stays_disjoint(
   } by {
     has_source(before, moved, after, splice, a)
     has_source(before, moved, after, splice, b)
-    if moved.has(a) and moved.has(b) { prove are_apart(source(before, a), source(before, b)) }
   }
 }
 
@@ -156,7 +155,6 @@ proof fn keeps_parent(
   claim is_held(it => moved.has(it) and after.has(it), parent_tier, child)
 
   has_source(before, moved, after, splice, child)
-  prove is_held(it => before.spans.has(it), parent_tier, source(before, child))
   prove every parent: Extent {
     if before.spans.has(parent)
         and parent.tier == parent_tier
@@ -165,7 +163,6 @@ proof fn keeps_parent(
     }
   } by {
     has_image(before, moved, after, splice, parent)
-    prove is_inside(child, image(moved, parent))
   }
 }
 
@@ -176,8 +173,6 @@ proof fn new_tokens_stay_together(before: Layout, moved: SpanSet, after: SpanSet
     if after.has(it) and it.overlaps(splice.start, splice.start + splice.count) {
       it.start <= splice.start and splice.start + splice.count <= it.end
     }
-  } by {
-    has_source(before, moved, after, splice, it)
   }
 }
 
@@ -230,11 +225,11 @@ proof fn stays_aligned(
     has_source(before, moved, after, splice, child)
     has_source(before, moved, after, splice, parent)
     if not moved.has(child) {
+      // No parent has an edge inside a new blank span.
       new_tokens_stay_together(before, moved, after, splice)
     } else if not moved.has(parent) {
+      // An old child is inside an old parent, and so is clear of a new one.
       keeps_parent(before, moved, after, splice, child, parent_tier)
-    } else {
-      prove not crosses(source(before, child), source(before, parent))
     }
   }
 }
@@ -275,20 +270,16 @@ proof fn still_covers(
     has_source(before, moved, after, splice, parent)
     if splice.may_open_gaps() and splice.start <= token < splice.start + splice.count {
       new_tokens_stay_together(before, moved, after, splice)
-      prove has_new_tokens(after, splice, parent_tier)
-      prove has_new_tokens(after, splice, tier)
     } else {
       was = old_token(splice, token)
-      prove source(before, parent).start <= was < source(before, parent).end
       prove is_covered(it => before.spans.has(it), parent_tier, was)
-      prove is_covered(it => before.spans.has(it), tier, was)
       prove every child: Extent {
         if before.spans.has(child) and child.tier == tier and child.start <= was < child.end {
           is_covered(it => after.has(it), tier, token)
         }
       } by {
+        // The child that had the old token has this one now.
         prove spliced_start(splice, child.start) <= token < spliced_end(splice, child.end)
-        has_image(before, moved, after, splice, child)
       }
     }
   }
