@@ -1,7 +1,10 @@
 # Notes
 
 ## Open questions about the spec
-None.
+- **Must a token edit ignore even a heap of overlapping spans that end just before it?** Here it
+  steps over those that start within 16 times their own length of it, and 100,000 of them add half a
+  millisecond. Any number further back cost nothing. To skip them all takes a second index, which
+  every other edit would pay to keep up.
 
 ## Rules that must always hold
 1. Two spans never overlap on a tier that I said may not overlap itself.
@@ -49,5 +52,5 @@ None.
 - A span that a token edit would leave with no tokens blocks it, unless it's blank or its removal is
   asked for. Such spans are listed by tier, start, end and age, and a refusal names the first.
 - A span that outlives a token edit keeps its id, tier and label.
-- A token edit's time doesn't grow with the spans that end before it. At the very start of 100,000
-  words and their syllables, it takes well under a second.
+- A token edit's time doesn't grow with the spans that end before it, but for the question above. At
+  the very start of 100,000 words and their syllables, it takes well under a second.

@@ -64,6 +64,46 @@ obstacle is `:overlap`, `:parent`, `:child`, `:gap` or `:collapse`. A child that
 is no parent at all gets `:no_parent(tier)`. The other cases are for bad arguments, and are listed
 in core/report.stet.
 
+**An id means something only in its own sequence.** One from another sequence isn't refused, and may
+silently read, edit or remove an unrelated span. So may one from before a sequence was reloaded, or
+put back to an earlier copy.
+
+## Correcting the tokens
+Every tier follows these edits, and each span that's left keeps its id, tier and label.
+
+| Call | What it does |
+|-|-|
+| `insert_tokens(position, tokens, side)` | Puts tokens at a position. Later boundaries shift, so a span that straddles it grows. No span blocks it. |
+| `replace_tokens(start, end, tokens)` | Puts any number of tokens in place of one or more. Boundaries from `end` on shift. One inside the range stays, but no later than the end of the new tokens. |
+| `delete_tokens(start, end)` | Replaces them by none. |
+
+`side` says which of the spans with an edge right at the position grow: `:before` for those that end
+there, `:after` for those that start there, or `:neither`, which is the default. If that leaves the
+new tokens inside a parent but uncovered on a tier that divides it, they get a blank span.
+
+A blank span that's left with no tokens just goes. Any other blocks the edit, with `:collapse`. Pass
+`remove_emptied: true` to remove those too. The call then returns them as they were, ordered by tier
+as declared, then by start, end and age. A refusal names the first of that list.
+
+```stet
+var text = Sequence.new("banana bread".char_list())
+text.declare("words", :disjoint)
+_ = text.add("words", 0, 6, "banana")
+_ = text.add("words", 7, 12, "bread")
+
+text.insert_tokens(7, "corn".char_list(), :after)  // "bread" is now at 7..16.
+for span in text.delete_tokens(0, 7, remove_emptied: true) { Console.print("lost {span}") }
+```
+```
+lost words "banana" at 0..6
+```
+
+A token edit takes time for the spans at and after it, unless it replaces by as many tokens. With
+100,000 words of three syllables each, that's about a microsecond at the end, and 0.2 s at the very
+start (test/token_speed.stet). Of the spans that end before it, it only steps over those that start
+within 16 times their own length of it. Those are few unless a tier overlaps itself heavily there,
+and 100,000 of them add half a millisecond.
+
 ## Queries
 | Call | Returns the tier's spans that |
 |-|-|
@@ -80,7 +120,7 @@ then end, then age. `get(id)` and `tokens_of(id)` read one span. To save a seque
 The spans then get new ids, so don't save an id to find its span by later.
 
 With a million words and their syllables, an edit or a query of a few short spans takes 1 to 10
-microseconds (test/scale.stet). Two things take longer:
+microseconds (test/scale.stet). Besides token edits, two things take longer:
 - Adding or removing a long span may look at every span under it, even if it changes none of them
   or is refused. Over 80,000 words, that takes 10 to 30 ms.
 - Where many spans of one tier overlap at a place, a call there looks at them all, once for each
@@ -92,7 +132,8 @@ The claims are on the public calls in tiers.stet, and hold for any tiers, spans 
 core/meaning.stet, core/outcomes.stet and core/refusals.stet define their terms.
 
 **The rules.** Every tier obeys its rule after every edit. No span runs past the last token, no id
-is used again, and an edit never changes the tokens or a tier that's been declared.
+is used again, a tier that's been declared never changes, and only the three token edits change the
+tokens.
 
 **What an edit does.** A refused edit changes nothing. For one that's accepted:
 
@@ -106,6 +147,10 @@ is used again, and an edit never changes the tokens or a tier that's been declar
 | `join` | The first span covers both, with the new label, and the second is gone. Every other span stays, and only blank ones are added. | A third span that it would overlap, or a parent that it would stick out of |
 | `remove` | The span goes, as do the blank spans that are left with no parent. Nothing else changes. | The parent that it divides, or a child that isn't blank and would have no parent |
 | `remove_with_children` | The same, for all spans that are left with no parent. | The parent that it divides |
+| `insert_tokens` | The tokens are there. Every span keeps its id, tier and label, with its edges where `side` puts them. Any new span is a blank one over just the new tokens, for `:neither`. | Nothing |
+| `replace_tokens`, `delete_tokens` | The tokens are replaced, and every edge goes where it's said to above. Just the spans with no tokens go, and none is added. Those that aren't blank go only if you asked, and are all returned, in order. | The first span that it would have returned, unless you asked for removal |
+
+Through a token edit, a token outside the edited range stays in exactly the spans that it was in.
 
 **Refusals.** An edit is only refused for a bad argument, or for what's in the last column. Then
 the span that's named is really in the way, for the reason that's given, and is shown as it still is.
@@ -118,9 +163,10 @@ bad argument, which it names. `get`, `tokens_of` and `tiers` return what the seq
 checked for one type of token, though the code never looks at a token.
 
 ## What's checked at run time
-Each edit is checked against the rules before it's made, around the place that it changes. That
-check is proved to accept it exactly when the whole sequence would obey them. A new tier's blank
-spans go through the same check, and `declare` would panic if they failed it.
+Each edit to the spans is checked against the rules before it's made, around the place that it
+changes. That check is proved to accept it exactly when the whole sequence would obey them. A new
+tier's blank spans go through the same check, and `declare` would panic if they failed it. A token
+edit isn't checked, since it's proved never to break a rule.
 
 ## What's only tested
 Random edits under random tiers are compared with a slow, plain model (tests/model.tests), on short
@@ -128,8 +174,9 @@ texts and on recordings whose spans have millions of tokens. That and the exampl
 the rest:
 - that no call panics, as it would if a refusal tried to name a span that isn't there yet
 - where one blank span ends and the next begins after `declare`, `add` or `join`
-- which span a refusal names when several are in the way
+- which span a refusal names when several are in the way, other than for a token edit
 - the text of a refusal
 - that a sequence can be saved and rebuilt
 
-test/scale.stet prints how long the calls take, but nothing fails if they get slower.
+test/token_speed.stet fails if token edits get too slow. test/scale.stet prints how long the other
+calls take, but nothing fails if they get slower.

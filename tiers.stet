@@ -32,6 +32,8 @@ pub type Refusal = report.Refusal
 pub type Rule = tier.Rule
 pub type Side = splice.Side
 pub type Span = report.Span
+
+// An id means something only in its own sequence. In another, it may name an unrelated span.
 pub type SpanId = span_set.SpanId
 
 // A token can be anything, such as a character, a word or a frame of a recording.

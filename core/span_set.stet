@@ -4,7 +4,8 @@ import sorted { Iter, SortedMap }
 
 pub const last_position: Size = 1 << 56
 
-// Identifies a span for as long as it exists. A sequence never uses an id twice.
+// Identifies a span for as long as it exists. A sequence never uses an id twice. An id means
+// something only in its own sequence, and in another it may name an unrelated span.
 pub type SpanId = distinct Int
 
 // Where a span is: on which tier, and from token `start` up to but not including token `end`.
