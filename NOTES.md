@@ -1,10 +1,11 @@
 # Notes
 
 ## Open questions about the spec
-- **Must a token edit ignore even a heap of overlapping spans that end just before it?** Here it
-  steps over those that start within 16 times their own length of it, and 100,000 of them add half a
-  millisecond. Any number further back cost nothing. To skip them all takes a second index, which
-  every other edit would pay to keep up.
+- **Should shrinking a span of a dividing tier be refused, or leave a blank span behind?** Moving the
+  end of "mor" from 7 to 6 would leave a token of "morning" in no syllable. That isn't among the
+  ticket's reasons to refuse a move, but it breaks rule 3. Here it's refused as a gap, and names
+  "morning", as removing "mor" would. So a dividing span's edge moves only with its parent's, or
+  with the whole boundary. A new blank span would keep rule 3 too, but would block the move back.
 
 ## Rules that must always hold
 1. Two spans never overlap on a tier that I said may not overlap itself.
@@ -23,12 +24,19 @@
     and never gains an old token.
 11. A token edit loses no span but a blank one unless I asked for that, and then it returns every
     such span.
+12. Moving a span's edge moves only that edge, of that span and of those under it that share it.
+    Every span keeps its id, tier and label, and a refused move changes nothing.
 
 ## Other rules that a user would notice
 - A span covers at least one token, so there are no point annotations.
 - A boundary is a place: all the spans that start or end at a position share it, even on unrelated
-  tiers. Two that meet, by a move or a token edit, become one. To move just one span's edge away,
-  split the span and remove a part, or add a span and join the two.
+  tiers. Two that meet, by a move or a token edit, become one. Moving one span's edge takes it off
+  its boundary, and makes it part of any that it lands on.
+- A span's edge takes along the same edge of each child that has it at that position, and so on
+  down, even if the child has a second parent. Neighbors, parents and unrelated spans stay.
+- Moving an edge is refused for an unknown span, or else a position outside the sequence, or else if
+  a span would have no tokens or a tier's rule would break. Moving it to where it is changes nothing.
+- Moving an edge is about as quick as moving a boundary.
 - A parent tier may overlap itself. A child belongs to every parent span that contains it, and a
   dividing tier has a boundary at each edge of each parent span.
 - Blank spans fill a dividing tier, from the moment that it's declared or a parent is added.
@@ -52,5 +60,6 @@
 - A span that a token edit would leave with no tokens blocks it, unless it's blank or its removal is
   asked for. Such spans are listed by tier, start, end and age, and a refusal names the first.
 - A span that outlives a token edit keeps its id, tier and label.
-- A token edit's time doesn't grow with the spans that end before it, but for the question above. At
-  the very start of 100,000 words and their syllables, it takes well under a second.
+- A token edit's time doesn't grow with the spans that end before it, except that it may step over a
+  heap of overlapping spans that end just before it: those that start within 16 times their own
+  length of it. At the very start of 100,000 words and their syllables, it takes well under a second.
