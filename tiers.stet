@@ -27,6 +27,7 @@ import ./core/span_set { Labeled, Place }
 import ./core/splice { Splice }
 import ./core/tier { Tier }
 
+pub type Edge = span_set.Edge
 pub type Obstacle = report.Obstacle
 pub type Refusal = report.Refusal
 pub type Rule = tier.Rule
@@ -265,6 +266,20 @@ pub fn Sequence.move_boundary(edit self, origin: Int, target: Int) fails Refusal
 
   if change.touched.is_empty() { fail :no_boundary(origin) }
   proof move_is_judged(@layout, change, origin, target)
+  commit(edit @layout, change)
+}
+
+// Moves a span's start or end, and with it the same edge of each of its children, and theirs, that
+// has it at the same position. Every other span stays where it is. So a span of a dividing tier
+// can't move by itself, since it would leave a gap or run into another.
+pub fn Sequence.move_edge(edit self, id: SpanId, edge: Edge, position: Int) fails Refusal {
+  extent = @find_span(id).extent
+  if not 0 <= position <= @tokens.size { fail :bad_position(position) }
+  var change = @layout.new_change()
+  if edits.move_edge(@layout, extent, edge, position, edit change) is some(collapsed) {
+    fail :blocked(:collapse, report.describe(@layout, collapsed.id))
+  }
+
   commit(edit @layout, change)
 }
 

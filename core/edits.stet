@@ -24,7 +24,7 @@ import ./queries
 import ./refusals { blocks_add, blocks_join, blocks_removal }
 import ./report { Refusal, is_refusal_of }
 import ./rules
-import ./span_set { Extent, Place, SpanId, SpanSet, has_no_repeats }
+import ./span_set { Edge, Extent, Place, SpanId, SpanSet, has_no_repeats }
 import ./tier { descendants, dividers }
 
 spec fn only_fills_new_tier(layout: Layout, change: Change) -> Bool {
@@ -323,7 +323,30 @@ pub fn move_boundary(layout: Layout, origin: Size, target: Size, edit change: Ch
 
   claim only_touches_boundary(layout, change, origin)
 
-  extents = using_boundary(layout, origin)
+  move_all(layout, using_boundary(layout, origin), origin, target, edit change)
+}
+
+// Moves an edge of a span, and of the spans under it that share it. Returns what `move_boundary`
+// does.
+pub fn move_edge(
+  layout: Layout,
+  span: Extent,
+  edge: Edge,
+  target: Size,
+  edit change: Change,
+) -> Extent? {
+  move_all(layout, sharing_edge(layout, span, edge), span.position_of(edge), target, edit change)
+}
+
+// Moves the edge that each of the spans has at `origin`, and stops at the first that would be left
+// with no tokens.
+fn move_all(
+  layout: Layout,
+  extents: [Extent],
+  origin: Size,
+  target: Size,
+  edit change: Change,
+) -> Extent? {
   for at, extent in extents {
     invariant every it in extents[..at] { change.touched.has(it.id) }
     invariant only_touches_boundary(layout, change, origin)
@@ -355,6 +378,23 @@ fn using_boundary(layout: Layout, position: Size) -> List<Extent> {
     }
 
     found.append(queries.bounded_at(layout.spans, tier, position))
+  }
+
+  found
+}
+
+// Returns a span, its children that have the same edge at the same position, their children that
+// do, and so on, tier by tier.
+fn sharing_edge(layout: Layout, span: Extent, edge: Edge) -> List<Extent> {
+  position = span.position_of(edge)
+  var found: List<Extent> = [span]
+  for index, tier in layout.tiers {
+    parents = found.filter(it => tier.parent == it.tier)
+    if parents.is_empty() { continue }
+
+    // A child has no other edge on its parent's, since it would then lie outside the parent.
+    nearby = queries.bounded_at(layout.spans, index, position)
+    found.append(nearby.filter(child => parents.any(it => it.contains(child))))
   }
 
   found

@@ -14,6 +14,16 @@ pub data Extent { id: SpanId, tier: Size, start: Size, end: Size } where start <
 // Where a span that has no id yet is going to be.
 pub data Place { tier: Size, start: Size, end: Size } where start < end
 
+// One of a span's two edges.
+pub type Edge = start | end
+
+pub fn Extent.position_of(self, edge: Edge) -> Size {
+  match edge {
+    :start => @start
+    :end => @end
+  }
+}
+
 pub fn Extent.contains(self, other: Extent) -> Bool { @start <= other.start and other.end <= @end }
 
 // Whether the span starts before `end` and ends after `start`. If those two are equal, that means

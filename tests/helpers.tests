@@ -1,4 +1,4 @@
-import tiers { Sequence, Span, SpanId }
+import tiers { Refusal, Sequence, Span, SpanId }
 
 // Returns a sequence of characters, with no tiers.
 pub fn letters(text: Str) -> Sequence<Char> { Sequence.new(text.char_list()) }
@@ -27,4 +27,23 @@ pub fn banana_bread() -> Sequence<Char> {
 
   _ = text.add("notes", 2, 6, "loud")
   text
+}
+
+// Returns ten tokens with two turns that overlap, and the three blank beats that divide them.
+pub fn crosstalk() -> Sequence<Char> {
+  var text = letters("0123456789")
+  text.declare("turns", :overlapping)
+  text.declare("beats", :divides("turns"))
+  _ = text.add("turns", 0, 5, "A")
+  _ = text.add("turns", 3, 8, "B")
+  text
+}
+
+pub fn all_spans(text: Sequence<Char>) -> List<Span> {
+  text.tiers().flat_map(it => text.spans(it.0))
+}
+
+pub fn message_of(call: fn() fails Refusal) -> Text {
+  call() catch refusal { return "{refusal}" }
+  "it wasn't refused"
 }

@@ -1,10 +1,5 @@
-import tiers { Refusal, SpanId }
-import ./helpers { banana_bread, id_of }
-
-fn message_of(call: fn() fails Refusal) -> Text {
-  call() catch refusal { return "{refusal}" }
-  "it wasn't refused"
-}
+import tiers { Edge, SpanId }
+import ./helpers { banana_bread, id_of, message_of }
 
 test "each obstacle's message names the span, and says why it's in the way" {
   var text = banana_bread()
@@ -48,7 +43,7 @@ test "a call returns or is refused, whatever numbers it's given" {
   (a, b) = (each(numbers), each(numbers))
   tier = each("words", "syllables", "notes")
   word = id_of(text, "words", "banana")
-  match each(0..11) {
+  match each(0..12) {
     0 => { _ = text.add(tier, a, b, "") }
     1 => text.remove(SpanId(a))
     2 => { _ = text.split(word, a) }
@@ -59,6 +54,7 @@ test "a call returns or is refused, whatever numbers it's given" {
     7 => text.insert_tokens(a, ['x'])
     8 => { _ = text.replace_tokens(a, b, ['x']) }
     9 => { _ = text.delete_tokens(a, b, remove_emptied: true) }
+    10 => text.move_edge(SpanId(a), each(Edge.all), b)
     else => { _ = text.following(tier, word, Size.of(a)) }
   } catch _ {
     expect text.spans(tier) == banana_bread().spans(tier)

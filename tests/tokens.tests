@@ -1,5 +1,5 @@
 import tiers { Sequence, Side, Span }
-import ./helpers { brief, id_of, letters }
+import ./helpers { all_spans, brief, crosstalk, id_of, letters }
 
 // Returns "banana bread" as one turn and two words, of which only the first has its syllables
 // marked.
@@ -17,18 +17,6 @@ fn transcript() -> Sequence<Char> {
 
   text
 }
-
-// Returns ten tokens with two turns that overlap, and the three blank beats that divide them.
-fn crosstalk() -> Sequence<Char> {
-  var text = letters("0123456789")
-  text.declare("turns", :overlapping)
-  text.declare("beats", :divides("turns"))
-  _ = text.add("turns", 0, 5, "A")
-  _ = text.add("turns", 3, 8, "B")
-  text
-}
-
-fn all_spans(text: Sequence<Char>) -> List<Span> { text.tiers().flat_map(it => text.spans(it.0)) }
 
 fn ids(text: Sequence<Char>) -> List<Int> { all_spans(text).map(it => Int(it.id)) }
 
