@@ -1,7 +1,7 @@
 // A slow, plain version of the edits and the rules, which shares no code with the package. An edit
 // is made without looking, and the rules are then checked on every span and token.
 
-import tiers { Obstacle, Rule, Side, Span, SpanId }
+import tiers { Edge, Obstacle, Rule, Side, Span, SpanId }
 
 // Stands for the id of any span that an edit creates.
 pub const new_id = SpanId(0)
@@ -171,6 +171,22 @@ pub fn Model.move_boundary(edit self, origin: Int, target: Int) {
   for edit span in @spans {
     if span.start == origin { span.start = target }
     if span.end == origin { span.end = target }
+  }
+}
+
+pub fn Model.move_edge(edit self, span: Span, edge: Edge, position: Int) {
+  var moved: List<Span> = [span]
+  for tier, _ in @rules {
+    for child in @on(tier) {
+      is_child = moved.any(it => @parent_of(tier) == it.tier and holds(it, child))
+      shares_edge = if edge == :start { child.start == span.start } else { child.end == span.end }
+      if is_child and shares_edge { moved.push(child) }
+    }
+  }
+
+  for edit other in @spans {
+    if not moved.has(other) { continue }
+    if edge == :start { other.start = position } else { other.end = position }
   }
 }
 

@@ -1,7 +1,7 @@
 // Makes random edits under random tiers, and holds each outcome and each query to the model.
 
 import random { Rng }
-import tiers { Refusal, Rule, Sequence, Side, Span, SpanId }
+import tiers { Edge, Refusal, Rule, Sequence, Side, Span, SpanId }
 import ./model { Model, holds, new_id, share_a_token }
 
 // The model goes through its tokens one by one, so it only has a few.
@@ -46,6 +46,7 @@ type Edit =
   | split(Span, Int)
   | join(Span, Span)
   | move_boundary(Int, Int)
+  | move_edge(Span, Edge, Int)
 
 fn pick<T: Copy + Owned>(edit rng: Rng, items: [T]) -> T { items[rng.below(items.size)] }
 
@@ -77,13 +78,16 @@ fn random_edit(edit rng: Rng, model: Model, size: Int) -> Edit {
 
   span = pick(edit rng, model.spans)
   other = pick(edit rng, model.on(span.tier))
-  edge = pick(edit rng, [span.start, span.end])
-  match rng.below(10) {
+  (edge, origin) = pick(edit rng, [(Edge.start, span.start), (Edge.end, span.end)])
+  target = (origin + rng.below(9) - 4).clamp(0, size)
+  match rng.below(14) {
     0..=1 => :remove(span, with_children: rng.below(2) == 0)
     2..=3 if span.end - span.start > 1 =>
       :split(span, span.start + 1 + rng.below(span.end - span.start - 1))
     4..=5 if other != span => :join(span, other)
-    6..=8 => :move_boundary(edge, (edge + rng.below(9) - 4).clamp(0, size))
+    6..=8 => :move_boundary(origin, target)
+    9..=11 => :move_edge(span, edge, target)
+    12 => :move_edge(span, edge, rng.below(size + 1))
     else => :relabel(span, label)
   }
 }
@@ -99,6 +103,7 @@ fn Recording.perform(edit self, step: Edit) -> SpanId? {
     :split(span, position) => return @text.split(span.id, @marks[position])
     :join(first, second) => @text.join(first.id, second.id, "joined")
     :move_boundary(origin, target) => @text.move_boundary(@marks[origin], @marks[target])
+    :move_edge(span, edge, position) => @text.move_edge(span.id, edge, @marks[position])
   }
 
   none
@@ -115,6 +120,7 @@ fn predict(edit model: Model, step: Edit, size: Int) {
     :split(span, position) => model.split(span, position)
     :join(first, second) => model.join(first, second, "joined", size)
     :move_boundary(origin, target) => model.move_boundary(origin, target)
+    :move_edge(span, edge, position) => model.move_edge(span, edge, position)
   }
 }
 
@@ -240,7 +246,7 @@ fn Recording.edit_tokens(edit self, edit rng: Rng, scale: Int, edit used_ids: Se
 fn run(seed: Int, scale: Int, edit seen: Set<Text>) -> Recording {
   var rng = random.new(u64(seed)), used_ids = Set<SpanId>()
   var recording = Recording.new(edit rng, scale)
-  for _ in 0..100 {
+  for _ in 0..125 {
     // The other edits need at least one token.
     while rng.below(5) == 0 or recording.size() == 0 {
       recording.edit_tokens(edit rng, scale, edit used_ids)
@@ -270,6 +276,7 @@ fn run(seed: Int, scale: Int, edit seen: Set<Text>) -> Recording {
         // Unless it would collapse, the span in the way isn't one that the edit itself changes.
         expect obstacle == :collapse or expected.spans.has(span)
         seen.add(obstacle.name)
+        if step is :move_edge(_, _, _) { seen.add("{obstacle.name} of an edge") }
       }
       some(other) => {
         expect after == before
@@ -304,7 +311,19 @@ test "they agree on the long spans of a recording too" (seed: u32, scale: Scale)
 test "random edits meet every kind of obstacle" {
   var seen = Set<Text>()
   for seed in 0..300 { _ = run(seed, 0, edit seen) }
-  expect seen.keys().sorted() == ["child", "collapse", "gap", "no_parent", "overlap", "parent"]
+  expect seen.keys().sorted() == [
+    "child",
+    "child of an edge",
+    "collapse",
+    "collapse of an edge",
+    "gap",
+    "gap of an edge",
+    "no_parent",
+    "overlap",
+    "overlap of an edge",
+    "parent",
+    "parent of an edge",
+  ]
 }
 
 test "a sequence can be rebuilt from its tiers and spans" (seed: u32) {
