@@ -100,7 +100,7 @@ lost words "banana" at 0..6
 
 A token edit takes time for the spans at and after it, unless it replaces by as many tokens. With
 100,000 words of three syllables each, that's about a microsecond at the end, and 0.2 s at the very
-start (test/token_speed.stet). Of the spans that end before it, it only steps over those that start
+start (test/speed.stet). Of the spans that end before it, it only steps over those that start
 within 16 times their own length of it. Those are few unless a tier overlaps itself heavily there,
 and 100,000 of them add half a millisecond.
 
@@ -178,5 +178,5 @@ the rest:
 - the text of a refusal
 - that a sequence can be saved and rebuilt
 
-test/token_speed.stet fails if token edits get too slow. test/scale.stet prints how long the other
+test/speed.stet fails if token edits get too slow. test/scale.stet prints how long the other
 calls take, but nothing fails if they get slower.

@@ -1,7 +1,7 @@
-// Times the token edits on a long transcript, and panics if they're slower than NOTES.md allows.
-// The first argument is the number of words.
+// Times the token edits and the moves of an edge on a long transcript, and panics if they're slower
+// than NOTES.md allows. The first argument is the number of words.
 
-import tiers { Sequence }
+import tiers { Edge, Sequence, Span }
 
 const word_size = 8
 
@@ -11,7 +11,7 @@ fn transcript(words: Int) -> Sequence<Char> {
   text.declare("turns", :disjoint)
   text.declare("words", :within("turns"))
   text.declare("syllables", :divides("words"))
-  _ = text.add("turns", 0, text.tokens.size, "all")
+  _ = text.add("turns", 0, text.tokens.size, "turn")
   for start in 0..text.tokens.size by word_size {
     _ = text.add("words", start, start + 6, "word")
     for at in start..start + 6 by 2 { _ = text.add("syllables", at, at + 2, "syllable") }
@@ -47,6 +47,30 @@ fn edit_the_end(edit text: Sequence<Char>) {
   }
 }
 
+// Moves an edge there and back, and then does the same to its boundary, which no other span uses.
+fn race_boundary(edit text: Sequence<Char>, span: Span, edge: Edge, target: Int) {
+  origin = if edge == :start { span.start } else { span.end }
+  by_edge = timed(
+    "2,000 moves of the {edge.name} of a {span.label}",
+    () => for _ in 0..1000 {
+      text.move_edge(span.id, edge, target)
+      text.move_edge(span.id, edge, origin)
+    },
+  )
+
+  by_boundary = timed(
+    "2,000 moves of its boundary",
+    () => for _ in 0..1000 {
+      text.move_boundary(origin, target)
+      text.move_boundary(target, origin)
+    },
+  )
+
+  if by_edge > by_boundary * 4 {
+    panic("moving an edge is much slower than moving a boundary")
+  }
+}
+
 fn main() {
   words = if Env.args() is [arg] { arg.to_int() else panic("not a number") } else { 100_000 }
   var short = transcript(100), long = transcript(words)
@@ -64,6 +88,11 @@ fn main() {
     timed("delete at the start", () => { long.delete_tokens(0, 2) }),
   ]
   if at_start.any(it => it > 10us * words) { panic("an edit takes a second for 100,000 words") }
+
+  // The turn's start takes a word and a syllable along, and all of the others are under it too.
+  (turn, word) = (long.spans("turns")[0], long.spans("words")[words / 2])
+  race_boundary(edit long, turn, :start, 1)
+  race_boundary(edit long, word, :end, word.end + 1)
 
   if long.spans("syllables") != transcript(words).spans("syllables") {
     panic("the edits didn't undo each other")
