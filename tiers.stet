@@ -15,8 +15,8 @@ import ./core/lemmas/bounds {
 import ./core/lemmas/moving { move_is_judged }
 import ./core/lemmas/sound { relabel_keeps_rules }
 import ./core/outcomes {
-  collapses, ends_by, has_fresh_ids, is_added, is_declared, is_joined, is_moved, is_relabeled,
-  is_removed, is_spliced, is_split, uses_boundary,
+  EdgeMove, collapses, ends_by, has_fresh_ids, is_added, is_declared, is_joined, is_moved,
+  is_relabeled, is_removed, is_spliced, is_split, uses_boundary,
 }
 import ./core/queries
 import ./core/refusals {
@@ -273,6 +273,19 @@ pub fn Sequence.move_boundary(edit self, origin: Int, target: Int) fails Refusal
 // has it at the same position. Every other span stays where it is. So a span of a dividing tier
 // can't move by itself, since it would leave a gap or run into another.
 pub fn Sequence.move_edge(edit self, id: SpanId, edge: Edge, position: Int) fails Refusal {
+  spec before = old @layout
+
+  claim if before.spans.by_id.get(id) is some(span) {
+    move = EdgeMove { span: span.extent, edge, target: position }
+    if not 0 <= position <= @tokens.size {
+      fails :bad_position(named) and named == position
+    } else {
+      if succeeds { move.makes(before, it => @layout.spans.by_id.get(it)) }
+    }
+  } else {
+    fails :unknown_span(unknown) and unknown == id
+  }
+
   extent = @find_span(id).extent
   if not 0 <= position <= @tokens.size { fail :bad_position(position) }
   var change = @layout.new_change()

@@ -17,8 +17,8 @@ import ./lemmas/sound { only_adds_blanks, orphans_lost_a_parent }
 import ./lemmas/splitting { split_keeps_rules }
 import ./meaning { gives_way_to, is_blank, is_dividing, is_held, is_inside, is_orphan, is_vacant }
 import ./outcomes {
-  are_cut, collapses, is_added, is_joined, is_moved, is_reached, is_removed, is_span, is_split,
-  is_taken, uses_boundary,
+  EdgeMove, are_cut, collapses, is_added, is_carried, is_joined, is_moved, is_reached, is_removed,
+  is_span, is_split, is_taken, uses_boundary,
 }
 import ./queries
 import ./refusals { blocks_add, blocks_join, blocks_removal }
@@ -335,6 +335,19 @@ pub fn move_edge(
   target: Size,
   edit change: Change,
 ) -> Extent? {
+  spec move = EdgeMove { span, edge, target }
+
+  proved require change.touched.is_empty() and layout.spans.has(span)
+  claim if result is some(collapsed) {
+    layout.spans.has(collapsed) and move.collapses(layout, collapsed)
+  } else {
+    move.makes(layout, it => change.get(layout.spans, it))
+  }
+
+  claim every id in change.touched {
+    layout.spans.by_id.get(id) is some(it) and move.takes(layout, it.extent)
+  }
+
   move_all(layout, sharing_edge(layout, span, edge), span.position_of(edge), target, edit change)
 }
 
@@ -347,12 +360,18 @@ fn move_all(
   target: Size,
   edit change: Change,
 ) -> Extent? {
+  proved require change.touched.is_empty() and every it in extents { layout.spans.has(it) }
+  claim if result is some(span) {
+    extents.has(span) and collapses(span, origin, target)
+  } else {
+    every it in extents { change.touched.has(it.id) }
+  }
+
+  claim only_moves(layout, change, extents, origin, target)
+
   for at, extent in extents {
     invariant every it in extents[..at] { change.touched.has(it.id) }
-    invariant only_touches_boundary(layout, change, origin)
-    invariant every id in change.touched {
-      is_moved(layout.spans.by_id.get(id), change.written.by_id.get(id), origin, target)
-    }
+    invariant only_moves(layout, change, extents, origin, target)
 
     start = if extent.start == origin { target } else { extent.start }
     end = if extent.end == origin { target } else { extent.end }
@@ -361,6 +380,20 @@ fn move_all(
   }
 
   none
+}
+
+spec fn only_moves(
+  layout: Layout,
+  change: Change,
+  extents: [Extent],
+  origin: Int,
+  target: Int,
+) -> Bool {
+  every id in change.touched {
+    layout.spans.by_id.get(id) is some(was)
+      and extents.has(was.extent)
+      and is_moved(was, change.written.by_id.get(id), origin, target)
+  }
 }
 
 fn using_boundary(layout: Layout, position: Size) -> List<Extent> {
@@ -386,9 +419,16 @@ fn using_boundary(layout: Layout, position: Size) -> List<Extent> {
 // Returns a span, its children that have the same edge at the same position, their children that
 // do, and so on, tier by tier.
 fn sharing_edge(layout: Layout, span: Extent, edge: Edge) -> List<Extent> {
+  proved require layout.spans.has(span)
+  claim every it: Extent { result.has(it) == is_carried(layout, span, edge, it) }
+
   position = span.position_of(edge)
   var found: List<Extent> = [span]
   for index, tier in layout.tiers {
+    invariant every it: Extent {
+      found.has(it) == (it == span or (it.tier < index and is_carried(layout, span, edge, it)))
+    }
+
     parents = found.filter(it => tier.parent == it.tier)
     if parents.is_empty() { continue }
 

@@ -5,7 +5,7 @@ import ./layout { Layout }
 import ./meaning {
   gives_way_to, is_blank, is_child, is_divider, is_dividing, is_inside, is_orphan, straddles_either,
 }
-import ./span_set { Extent, Labeled, Place, SpanId, SpanSet, has_no_repeats }
+import ./span_set { Edge, Extent, Labeled, Place, SpanId, SpanSet, has_no_repeats }
 import ./splice { Splice }
 import ./tier { Rule, Tier }
 
@@ -40,6 +40,66 @@ pub spec fn is_moved(was: Labeled?, now: Labeled?, origin: Int, target: Int) -> 
     and after.extent.start
       == (if before.extent.start == origin { target } else { before.extent.start })
     and after.extent.end == (if before.extent.end == origin { target } else { before.extent.end })
+}
+
+// Whether a span moves with an edge of `top`. That's so for `top` itself, and for each child of one
+// that moves, if it has the same edge at the same position.
+pub spec fn is_carried(layout: Layout, top: Extent, edge: Edge, it: Extent) -> Bool {
+  decreases it.tier
+
+  layout.spans.has(it)
+    and (if edge == :start { it.start == top.start } else { it.end == top.end })
+    and (it == top or any parent: Extent {
+      parent.tier < it.tier
+        and is_child(layout.tiers, it, parent)
+        and is_carried(layout, top, edge, parent)
+    })
+}
+
+// A call to move one edge of a span.
+pub spec data EdgeMove { span: Extent, edge: Edge, target: Int }
+
+pub spec fn EdgeMove.takes(self, layout: Layout, it: Extent) -> Bool {
+  is_carried(layout, @span, @edge, it)
+}
+
+// Where the move puts a span's start.
+pub spec fn EdgeMove.start_of(self, layout: Layout, it: Extent) -> Int {
+  if @edge == :start and @takes(layout, it) { @target } else { it.start }
+}
+
+pub spec fn EdgeMove.end_of(self, layout: Layout, it: Extent) -> Int {
+  if @edge == :end and @takes(layout, it) { @target } else { it.end }
+}
+
+pub spec fn EdgeMove.collapses(self, layout: Layout, it: Extent) -> Bool {
+  @start_of(layout, it) >= @end_of(layout, it)
+}
+
+// Whether a span would be there if the move were made, with no regard for the rules.
+pub spec fn EdgeMove.leaves(self, layout: Layout, it: Extent) -> Bool {
+  layout.spans.by_id.get(it.id) is some(was)
+    and it.tier == was.extent.tier
+    and it.start == @start_of(layout, was.extent)
+    and it.end == @end_of(layout, was.extent)
+}
+
+// Whether `now` is what the move makes of the spans. None comes or goes, and each keeps its id,
+// tier and label.
+pub spec fn EdgeMove.makes(self, before: Layout, now: fn(SpanId) -> Labeled?) -> Bool {
+  every id: SpanId {
+    if before.spans.by_id.get(id) is some(was) {
+      is_span(
+        now(id),
+        was.extent.tier,
+        @start_of(before, was.extent),
+        @end_of(before, was.extent),
+        was.label,
+      )
+    } else {
+      now(id) is none
+    }
+  }
 }
 
 // A split cuts the span itself, and each straddling child of a span that it cuts.
