@@ -13,6 +13,7 @@ import ./core/lemmas/bounds {
   add_is_in_bounds, all_end_by, join_is_in_bounds, splice_is_in_bounds, split_is_in_bounds,
 }
 import ./core/lemmas/moving { move_is_judged }
+import ./core/lemmas/moving_edge { edge_move_is_judged }
 import ./core/lemmas/sound { relabel_keeps_rules }
 import ./core/outcomes {
   EdgeMove, collapses, ends_by, has_fresh_ids, is_added, is_declared, is_joined, is_moved,
@@ -20,7 +21,8 @@ import ./core/outcomes {
 }
 import ./core/queries
 import ./core/refusals {
-  blocks_add, blocks_join, blocks_removal, blocks_splice, can_move, is_move_refusal,
+  blocks_add, blocks_edge_move, blocks_join, blocks_removal, blocks_splice, can_move, can_move_edge,
+  is_move_refusal,
 }
 import ./core/report { are_lost, is_answer, is_answer_up_to, is_refusal_of, is_shown }
 import ./core/span_set { Labeled, Place }
@@ -276,11 +278,15 @@ pub fn Sequence.move_edge(edit self, id: SpanId, edge: Edge, position: Int) fail
   spec before = old @layout
 
   claim if before.spans.by_id.get(id) is some(span) {
-    move = EdgeMove { span: span.extent, edge, target: position }
-    if not 0 <= position <= @tokens.size {
-      fails :bad_position(named) and named == position
+    if 0 <= position <= @tokens.size {
+      move = EdgeMove { span: span.extent, edge, target: position }
+      if can_move_edge(before, move) {
+        succeeds and move.makes(before, it => @layout.spans.by_id.get(it))
+      } else {
+        fails refusal and blocks_edge_move(before, move, refusal)
+      }
     } else {
-      if succeeds { move.makes(before, it => @layout.spans.by_id.get(it)) }
+      fails :bad_position(named) and named == position
     }
   } else {
     fails :unknown_span(unknown) and unknown == id
@@ -293,6 +299,7 @@ pub fn Sequence.move_edge(edit self, id: SpanId, edge: Edge, position: Int) fail
     fail :blocked(:collapse, report.describe(@layout, collapsed.id))
   }
 
+  proof edge_move_is_judged(@layout, change, EdgeMove { span: extent, edge, target: position })
   commit(edit @layout, change)
 }
 

@@ -12,6 +12,7 @@ import ./lemmas/adding {
 }
 import ./lemmas/joining { join_goes_on, join_is_judged, plans_join }
 import ./lemmas/moving { only_touches_boundary }
+import ./lemmas/moving_edge { plans_edge_move }
 import ./lemmas/removing { removal_is_judged }
 import ./lemmas/sound { only_adds_blanks, orphans_lost_a_parent }
 import ./lemmas/splitting { split_keeps_rules }
@@ -341,11 +342,7 @@ pub fn move_edge(
   claim if result is some(collapsed) {
     layout.spans.has(collapsed) and move.collapses(layout, collapsed)
   } else {
-    move.makes(layout, it => change.get(layout.spans, it))
-  }
-
-  claim every id in change.touched {
-    layout.spans.by_id.get(id) is some(it) and move.takes(layout, it.extent)
+    plans_edge_move(layout, change, move)
   }
 
   move_all(layout, sharing_edge(layout, span, edge), span.position_of(edge), target, edit change)

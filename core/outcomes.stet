@@ -57,7 +57,7 @@ pub spec fn is_carried(layout: Layout, top: Extent, edge: Edge, it: Extent) -> B
 }
 
 // A call to move one edge of a span.
-pub spec data EdgeMove { span: Extent, edge: Edge, target: Int }
+pub spec data EdgeMove { span: Extent, edge: Edge, target: Size }
 
 pub spec fn EdgeMove.takes(self, layout: Layout, it: Extent) -> Bool {
   is_carried(layout, @span, @edge, it)

@@ -6,7 +6,7 @@ import ./meaning {
   are_apart, collide, crosses, gives_way_to, has_gap, is_blank, is_child, is_divider, is_dividing,
   is_exclusive, is_inside, is_misaligned, is_orphan, is_parent_tier, obeys_all, straddles_either,
 }
-import ./outcomes { collapses, is_moved_to, uses_boundary }
+import ./outcomes { EdgeMove, collapses, is_moved_to, uses_boundary }
 import ./report { Obstacle, Refusal, is_first_lost, is_shown }
 import ./span_set { Extent, Place, SpanId }
 import ./splice { Splice }
@@ -70,9 +70,40 @@ pub spec fn is_in_the_way(
     :child => is_orphan(has, tiers, span)
       or any parent: Extent { has(parent) and is_misaligned(tiers, span, parent) }
     :parent => any child: Extent { has(child) and sticks_out(has, tiers, child, span) }
-    // A move never leaves a gap, since the spans on both sides of a boundary go with it.
+    // Moving a boundary never leaves a gap, since the spans on both sides of it go along.
     :gap | :collapse => false
   }
+}
+
+// Whether every span would still have a token, and obey the rules, if the edge were moved.
+pub spec fn can_move_edge(layout: Layout, move: EdgeMove) -> Bool {
+  opaque
+  not empties_a_span(layout, move) and obeys_all(it => move.leaves(layout, it), layout.tiers)
+}
+
+pub spec fn empties_a_span(layout: Layout, move: EdgeMove) -> Bool {
+  any it: Extent { layout.spans.has(it) and move.collapses(layout, it) }
+}
+
+// A span that would be left with no tokens comes first. Any other that's named is one that stays,
+// and if the edge were moved, would be part of a broken rule in the way that's said.
+pub spec fn blocks_edge_move(layout: Layout, move: EdgeMove, refusal: Refusal) -> Bool {
+  opaque
+  :blocked(obstacle, named) = refusal else return false
+  span = layout.spans.by_id.get(named.id)?.extent else return false
+  if not is_shown(layout, named) { return false }
+  if empties_a_span(layout, move) {
+    return obstacle == :collapse and move.collapses(layout, span)
+  }
+
+  not move.takes(layout, span)
+    and if obstacle == :gap {
+      any token: Int {
+        has_gap(it => move.leaves(layout, it), layout.tiers, span, token)
+      }
+    } else {
+      is_in_the_way(it => move.leaves(layout, it), layout.tiers, obstacle, span)
+    }
 }
 
 // A span of a dividing tier would leave a gap in its parent. Any other is only kept by a child that
