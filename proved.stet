@@ -5,7 +5,7 @@
 import ./core/layout { Layout }
 import ./core/report { Span }
 import ./core/span_set { Extent, SpanId }
-import ./tiers { Sequence, Side }
+import ./tiers { Edge, Sequence, Side }
 
 spec fn is_at(layout: Layout, tier: Int, token: Int, span: Extent) -> Bool {
   layout.spans.has(span) and span.tier == tier and span.start <= token < span.end
@@ -119,6 +119,62 @@ pub fn a_move_is_blocked_by_a_span_that_stays(
   }
 
   true
+}
+
+pub fn an_edge_goes_where_it_is_sent(
+  edit text: Sequence<Char>,
+  id: SpanId,
+  edge: Edge,
+  position: Int,
+) -> Bool {
+  claim result
+
+  was = text.get(id) else return true
+  text.move_edge(id, edge, position) catch _ { return text.get(id) == was }
+  text.get(id) == with_edge(was, edge, position)
+}
+
+// No neighbor is dragged along, nor any span that reaches outside the one that the user is moving.
+pub fn moving_an_edge_drags_nothing_else(
+  edit text: Sequence<Char>,
+  other: SpanId,
+  id: SpanId,
+  edge: Edge,
+  position: Int,
+) -> Bool {
+  claim result
+
+  span = text.get(id) else return true
+  was = text.get(other) else return true
+  text.move_edge(id, edge, position) catch _ {}
+  may_follow = was.tier != span.tier
+    and span.start <= was.start
+    and was.end <= span.end
+    and (if edge == :start { was.start == span.start } else { was.end == span.end })
+  other == id
+    or text.get(other) == was
+    or (may_follow and text.get(other) == with_edge(was, edge, position))
+}
+
+pub fn an_edge_may_stay_where_it_is(
+  edit text: Sequence<Char>,
+  other: SpanId,
+  id: SpanId,
+  edge: Edge,
+) -> Bool {
+  claim result
+
+  span = text.get(id) else return true
+  was = text.get(other)
+  text.move_edge(id, edge, if edge == :start { span.start } else { span.end }) catch _ {
+    return false
+  }
+
+  text.get(other) == was
+}
+
+fn with_edge(span: Span, edge: Edge, position: Int) -> Span {
+  if edge == :start { Span { ..span, start: position } } else { Span { ..span, end: position } }
 }
 
 // A token that isn't edited is in just the spans that it was in. A span that's gone has none.

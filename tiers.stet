@@ -13,7 +13,7 @@ import ./core/lemmas/bounds {
   add_is_in_bounds, all_end_by, join_is_in_bounds, splice_is_in_bounds, split_is_in_bounds,
 }
 import ./core/lemmas/moving { move_is_judged }
-import ./core/lemmas/moving_edge { edge_move_is_judged }
+import ./core/lemmas/moving_edge { edge_can_stay, edge_move_is_judged }
 import ./core/lemmas/sound { relabel_keeps_rules }
 import ./core/outcomes {
   EdgeMove, collapses, ends_by, has_fresh_ids, is_added, is_declared, is_joined, is_moved,
@@ -292,14 +292,20 @@ pub fn Sequence.move_edge(edit self, id: SpanId, edge: Edge, position: Int) fail
     fails :unknown_span(unknown) and unknown == id
   }
 
+  // An edge can always stay where it is.
+  claim if before.spans.by_id.get(id)?.extent.position_of(edge) == position { succeeds }
+
   extent = @find_span(id).extent
+  proof all_end_by(@layout, @tokens.size)
   if not 0 <= position <= @tokens.size { fail :bad_position(position) }
+  spec move = EdgeMove { span: extent, edge, target: position }
+  proof edge_can_stay(@layout, move)
   var change = @layout.new_change()
   if edits.move_edge(@layout, extent, edge, position, edit change) is some(collapsed) {
     fail :blocked(:collapse, report.describe(@layout, collapsed.id))
   }
 
-  proof edge_move_is_judged(@layout, change, EdgeMove { span: extent, edge, target: position })
+  proof edge_move_is_judged(@layout, change, move)
   commit(edit @layout, change)
 }
 

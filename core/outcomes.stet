@@ -46,6 +46,7 @@ pub spec fn is_moved(was: Labeled?, now: Labeled?, origin: Int, target: Int) -> 
 // that moves, if it has the same edge at the same position.
 pub spec fn is_carried(layout: Layout, top: Extent, edge: Edge, it: Extent) -> Bool {
   decreases it.tier
+  claim if result { is_inside(it, top) and (it == top or it.tier > top.tier) }
 
   layout.spans.has(it)
     and (if edge == :start { it.start == top.start } else { it.end == top.end })

@@ -37,6 +37,13 @@ pub proof fn edge_move_is_judged(layout: Layout, change: Change, move: EdgeMove)
   }
 }
 
+pub proof fn edge_can_stay(layout: Layout, move: EdgeMove) {
+  claim if move.target == move.span.position_of(move.edge) { can_move_edge(layout, move) } by {
+    prove not empties_a_span(layout, move)
+    prove every it: Extent { move.leaves(layout, it) == layout.spans.has(it) }
+  }
+}
+
 proof fn edge_move_is_blocked(
   layout: Layout,
   change: Change,
