@@ -366,10 +366,7 @@ fn move_all(
 
   claim only_moves(layout, change, extents, origin, target)
 
-  for at, extent in extents {
-    invariant every it in extents[..at] { change.touched.has(it.id) }
-    invariant only_moves(layout, change, extents, origin, target)
-
+  for extent in extents {
     start = if extent.start == origin { target } else { extent.start }
     end = if extent.end == origin { target } else { extent.end }
     if start >= end { return extent }

@@ -122,7 +122,6 @@ proof fn moved_parent_has_no_gap(
   require is_dividing(layout.tiers, tier) and is_parent_tier(layout.tiers, parent.tier, tier)
   claim is_covered(it => move.leaves(layout, it), tier, token)
 
-  layout_is_sound(layout)
   was = source(layout, parent)
 
   // A token that the parent gains goes to the child that had the nearest one.
@@ -134,7 +133,6 @@ proof fn moved_parent_has_no_gap(
     }
   } by {
     prove is_child(layout.tiers, child, was)
-    prove move.start_of(layout, child) <= token < move.end_of(layout, child)
     prove move.leaves(layout, Extent {
       ..child,
       start: move.start_of(layout, child),
