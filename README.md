@@ -54,6 +54,7 @@ On a dividing tier, whatever you haven't marked yet is covered by **blank spans*
 | `add(tier, start, end, label)` | Adds a span, and returns its id. |
 | `relabel(id, label)` | Changes a label. |
 | `move_boundary(origin, target)` | Moves every start and end that's at `origin`, on every tier. |
+| `move_edge(id, edge, position)` | Moves one span's `:start` or `:end`, and the same edge of each of its children, and theirs, that has it at the same position. Every other span stays. |
 | `split(id, position)` | Splits a span, and each span under it that straddles the cut. Both parts keep the label. The first keeps the id, and the second's is returned. |
 | `join(first, second, label)` | Makes two spans of a tier, and any tokens between them, into one that has the first's id. Their children aren't joined. |
 | `remove(id)` | Removes a span, unless that would leave a gap, or a child with no parent. |
@@ -63,6 +64,12 @@ A call fails with a `Refusal`. If a span is in the way, that's `:blocked(obstacl
 obstacle is `:overlap`, `:parent`, `:child`, `:gap` or `:collapse`. A child that's added where there
 is no parent at all gets `:no_parent(tier)`. The other cases are for bad arguments, and are listed
 in core/report.stet.
+
+Use `move_edge` to correct one span without dragging its neighbor, its parent or an unrelated span
+that has an edge in the same place. In the first example, `text.move_edge(banana, :end, 6)` would
+open the pause before "bread" again. A span of a dividing tier can't move by itself: shrinking it
+would leave a `:gap`, and growing it would run into a neighbor or out of its parent. Move its
+parent's edge, or use `move_boundary` between two syllables.
 
 **An id means something only in its own sequence.** One from another sequence isn't refused, and may
 silently read, edit or remove an unrelated span. So may one from before a sequence was reloaded, or
@@ -127,6 +134,8 @@ microseconds (test/scale.stet). Besides token edits, two things take longer:
   span that it changes. If the tier has a child tier, moving a boundary that 4,000 of its spans share
   takes up to half a second, and twice as many take four times as long.
 
+Moving an edge takes about as long as moving a boundary that the same spans use.
+
 ## What's proved
 The claims are on the public calls in tiers.stet, and hold for any tiers, spans and arguments.
 core/meaning.stet, core/outcomes.stet and core/refusals.stet define their terms.
@@ -143,6 +152,7 @@ tokens.
 | `add` | The span is there, under the id that's returned. Only blank spans come, go or change beside it, on its tier if that's a dividing one, and on those that divide it. A blank span's id only stays with a part of it. | A span that it would overlap or have to cut, which is never a blank one. A parent that it would stick out of, or having no parent |
 | `relabel` | That label changes, and nothing else. | Nothing |
 | `move_boundary` | Every edge at the origin moves, and nothing else changes. | A span that would be left with no tokens, or one that doesn't move and would be part of a broken rule. Never a gap |
+| `move_edge` | That edge moves, as does the same edge of each child of a span that moves, if it's at the same position. Nothing else changes. An edge can always stay where it is. | A span that would be left with no tokens, if there is one. Or else one that doesn't move and would be part of a broken rule, which may be a parent that's left with a gap |
 | `split` | The span is cut, as is each straddling child of a span that's cut. Each leaves just two parts, with its label. The id that's returned is the span's second part's, and nothing else changes. | Nothing |
 | `join` | The first span covers both, with the new label, and the second is gone. Every other span stays, and only blank ones are added. | A third span that it would overlap, or a parent that it would stick out of |
 | `remove` | The span goes, as do the blank spans that are left with no parent. Nothing else changes. | The parent that it divides, or a child that isn't blank and would have no parent |
@@ -178,5 +188,6 @@ the rest:
 - the text of a refusal
 - that a sequence can be saved and rebuilt
 
-test/speed.stet fails if token edits get too slow. test/scale.stet prints how long the other
-calls take, but nothing fails if they get slower.
+test/speed.stet fails if token edits get too slow, or if moving an edge gets much slower than moving
+a boundary. test/scale.stet prints how long the other calls take, but nothing fails if they get
+slower.
