@@ -149,16 +149,16 @@ tokens.
 | Call | Outcome | What can block it |
 |-|-|-|
 | `declare` | The tier is added. The only new spans are blank ones on it. | Nothing |
-| `add` | The span is there, under the id that's returned. Only blank spans come, go or change beside it, on its tier if that's a dividing one, and on those that divide it. A blank span's id only stays with a part of it. | A span that it would overlap or have to cut, which is never a blank one. A parent that it would stick out of, or having no parent |
+| `add` | The span is there, under the id that's returned. Nothing else changes but blank spans, on its own tier and on the tiers that divide it. A blank span's id never passes to a span outside it. | A span, other than a blank one, that it would overlap or have to cut. A parent that it would stick out of, or having no parent |
 | `relabel` | That label changes, and nothing else. | Nothing |
-| `move_boundary` | Every edge at the origin moves, and nothing else changes. | A span that would be left with no tokens, or one that doesn't move and would be part of a broken rule. Never a gap |
-| `move_edge` | That edge moves, as does the same edge of each child of a span that moves, if it's at the same position. Nothing else changes. An edge can always stay where it is. | A span that would be left with no tokens, if there is one. Or else one that doesn't move and would be part of a broken rule, which may be a parent that's left with a gap |
+| `move_boundary` | Every edge at the origin moves, and nothing else changes. | A span that would be left with no tokens, or one that doesn't move and would be part of a broken rule. The obstacle is never `:gap` |
+| `move_edge` | That edge moves, as does the same edge of each child of a span that moves, if it's at the same position. Nothing else changes. An edge can always stay where it is. | A span that would be left with no tokens is named first. Otherwise, a span that doesn't move and would be part of a broken rule, such as a parent that's left with a gap |
 | `split` | The span is cut, as is each straddling child of a span that's cut. Each leaves just two parts, with its label. The id that's returned is the span's second part's, and nothing else changes. | Nothing |
 | `join` | The first span covers both, with the new label, and the second is gone. Every other span stays, and only blank ones are added. | A third span that it would overlap, or a parent that it would stick out of |
 | `remove` | The span goes, as do the blank spans that are left with no parent. Nothing else changes. | The parent that it divides, or a child that isn't blank and would have no parent |
 | `remove_with_children` | The same, for all spans that are left with no parent. | The parent that it divides |
-| `insert_tokens` | The tokens are there. Every span keeps its id, tier and label, with its edges where `side` puts them. Any new span is a blank one over just the new tokens, for `:neither`. | Nothing |
-| `replace_tokens`, `delete_tokens` | The tokens are replaced, and every edge goes where it's said to above. Just the spans with no tokens go, and none is added. Those that aren't blank go only if you asked, and are all returned, in order. | The first span that it would have returned, unless you asked for removal |
+| `insert_tokens` | The tokens are there. Every span keeps its id, tier and label, with its edges where `side` puts them. Only `:neither` adds spans, which are blank and cover just the new tokens. | Nothing |
+| `replace_tokens`, `delete_tokens` | The tokens are replaced, and the edges move as "Correcting the tokens" says. No span is added, and only those left with no tokens go. One that isn't blank goes only with `remove_emptied`, and the call returns all of those, in order. | Without `remove_emptied`, the first span that isn't blank and would be left with no tokens |
 
 Through a token edit, a token outside the edited range stays in exactly the spans that it was in.
 
@@ -169,8 +169,9 @@ the span that's named is really in the way, for the reason that's given, and is 
 names and labels. With a limit, `following` returns the first that many. A query fails only for a
 bad argument, which it names. `get`, `tokens_of` and `tiers` return what the sequence holds.
 
-**Where the proofs stop.** They're about calls that return, and don't rule out a panic. Each is
-checked for one type of token, though the code never looks at a token.
+**Where the proofs stop.** They're about calls that return, so they don't rule out a panic, and say
+nothing about time. Each is proved for just one type of token, though the code never looks at a
+token.
 
 ## What's checked at run time
 Each edit to the spans is checked against the rules before it's made, around the place that it
