@@ -55,3 +55,41 @@ These are all as README.md or NOTES.md describes, but could hurt a user.
 - Times for a million words that were appended, marked in reverse, corrected, joined and deleted,
   for 3,000 tiers, and for the overlapping spans above.
 - Each sentence of "What's proved" against its claims. None says more than they do.
+
+## 2027-01-07, second review, at 8546078
+No new bug. The code hasn't changed since the review above, so its slow move is still open.
+
+### For the owner to decide
+None of these goes against README.md or NOTES.md, but each could hurt a user.
+- **Editing one speaker's turn can change the other's word.** Take `turns` as `:overlapping`, with
+  "Ann" at 0..10 and "Bo" at 6..10, and `words` as `:overlapping_within("turns")`, with Bo's "mhm" at
+  6..10. Moving Ann's end to 12 is accepted and stretches "mhm" to 6..12, so Bo's turn has no words
+  left inside it. Splitting Ann at 8 cuts "mhm" in two. The ticket for `move_edge` set out to stop
+  one speaker dragging the other, and README.md doesn't say that this takes tiers for each speaker.
+- **Replacing several words at once leaves their spans on the wrong text, with no warning.** Mark
+  each word of "I like NY a lot", and replace 0..6 by "We all like". The first two words then cover
+  "W" and " all like".
+- **A find-and-replace over a long transcript takes over a minute.** With 100,000 words of three
+  syllables each, inserting a letter in every hundredth word took 82 s. Each of the 1,000 calls is
+  within README.md's 0.2 s, but there's no way to make them together.
+- **A `Span` can't be saved as JSON as it is.** README.md says to write out each tier's `spans`, but
+  a caller's `is Json` record that holds a `List<Span>` doesn't compile. `tokens` and `tiers()` work,
+  and so do the spans once they're copied into tuples.
+
+### What I tried
+- 22 million random edits and queries, about half of them refused, on far larger sequences than the
+  last review's: 2,000 or 20,000 tokens, up to seven tiers and up to 10,000 spans. None panicked.
+  Each of the 2,200 sequences then obeyed its rules, and was rebuilt from its spans, both tier by
+  tier and with every tier declared first.
+- 60,000 such calls built as JavaScript and as Wasm. Every answer and refusal matched the native
+  build's, going by a hash of them.
+- `stet release` of the package, and of another project that added it, and `stet prove deps` there.
+  All three passed.
+- Tokens that can't be copied, floats with a NaN, records, optionals, lists, `Frozen` values and
+  other sequences, through all three token edits.
+- Times at 50,000 and 200,000 words for marking from the bottom up (words, then sentences, then
+  paragraphs), joining those again, refused edits of a long span, copying and reloading. Each grew
+  about in step with the words, or not at all.
+- Token edits on an hour of 44.1 kHz samples, which took at most 0.2 s each, and edits over 2,000
+  nested phrases, at most 0.07 s. Live captions that append 400,000 words and delete the oldest as
+  they go didn't slow down.
