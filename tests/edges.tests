@@ -163,3 +163,75 @@ test "of several spans in the way, an edge names the one that a boundary would" 
   expect by_edge == message_of(() => other.move_boundary(origin, position))
   expect all_spans(text) == all_spans(other)
 }
+
+// Returns two turns that overlap, and end together.
+fn interruption() -> Sequence<Char> {
+  var text = letters(".".repeat(20))
+  text.declare("turns", :overlapping)
+  _ = text.add("turns", 0, 10, "Ann")
+  _ = text.add("turns", 6, 10, "Bo")
+  text
+}
+
+// Returns the same, with a word and its syllable that lie in both turns.
+fn backchannel() -> Sequence<Char> {
+  var text = interruption()
+  text.declare("words", :overlapping_within("turns"))
+  text.declare("syllables", :divides("words"))
+  _ = text.add("words", 6, 10, "mhm")
+  _ = text.add("syllables", 6, 10, "m")
+  text
+}
+
+test "a child stays if it shares the edge with a parent that stays" {
+  var text = backchannel()
+  end = each(12, 8, 5)
+  expect move(edit text, "Ann", :end, end) == "0-{end}:Ann"
+  text = backchannel()
+  expect move(edit text, "Bo", :end, 12) == "6-12:Bo"
+}
+
+test "a child goes along if its second parent doesn't share the edge" {
+  var text = backchannel()
+  expect move(edit text, "Bo", :start, 7) == "7-10:Bo 7-10:mhm 7-10:m"
+}
+
+test "a shared child can still be moved by its own edge, or with the boundary" {
+  var text = backchannel()
+  expect move(edit text, "mhm", :end, 9) == "6-9:mhm 6-9:m"
+  text = backchannel()
+  text.move_boundary(10, 12)
+  expect moved_since(backchannel(), text) == "0-12:Ann 6-12:Bo 6-12:mhm 6-12:m"
+}
+
+test "a span that stays only holds back its own children" {
+  var text = interruption()
+  text.declare("words", :overlapping_within("turns"))
+  _ = text.add("words", 6, 10, "mhm")
+  _ = text.add("words", 4, 10, "morning")
+  expect move(edit text, "Ann", :end, 12) == "0-12:Ann 4-12:morning"
+}
+
+test "a dividing child that stays can leave a gap in the span that moves, or stick out of it" {
+  var text = interruption()
+  text.declare("beats", :divides("turns"))
+  expect brief(text.spans("beats")) == "0-6: 6-10:"
+  (ann, beat) = (labeled(text, "Ann"), text.spans("beats")[1])
+  expect text.move_edge(ann.id, :end, 12) fails :blocked(:gap, named) and named == ann
+  expect text.move_edge(ann.id, :end, 8) fails :blocked(:child, named) and named == beat
+  expect move(edit text, "Ann", :end, 6) == "0-6:Ann"
+}
+
+test "a start is held back too, and so is a child's child" {
+  var text = letters(".".repeat(20))
+  text.declare("turns", :overlapping)
+  text.declare("words", :overlapping_within("turns"))
+  text.declare("tones", :overlapping_within("words"))
+  _ = text.add("turns", 4, 14, "Ann")
+  _ = text.add("turns", 4, 8, "Bo")
+  _ = text.add("words", 4, 8, "mhm")
+  _ = text.add("words", 4, 12, "morning")
+  _ = text.add("tones", 4, 6, "rise")
+  _ = text.add("tones", 4, 10, "fall")
+  expect move(edit text, "Ann", :start, 2) == "2-14:Ann 2-12:morning 2-10:fall"
+}
