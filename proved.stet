@@ -156,6 +156,28 @@ pub fn moving_an_edge_drags_nothing_else(
     or (may_follow and text.get(other) == with_edge(was, edge, position))
 }
 
+// Correcting one speaker's turn doesn't pull a word off the edge of another's.
+pub fn no_child_leaves_the_edge_of_a_parent_that_stays(
+  edit text: Sequence<Char>,
+  child_id: SpanId,
+  parent_id: SpanId,
+  id: SpanId,
+  edge: Edge,
+  position: Int,
+) -> Bool {
+  claim result
+
+  child = text.get(child_id) else return true
+  parent = text.get(parent_id) else return true
+  is_on_edge = text.tiers().any(it => it.0 == child.tier and it.1.parent() == parent.tier)
+    and parent.start <= child.start
+    and child.end <= parent.end
+    and (if edge == :start { child.start == parent.start } else { child.end == parent.end })
+  if child_id == id or not is_on_edge { return true }
+  text.move_edge(id, edge, position) catch _ {}
+  text.get(parent_id) != parent or text.get(child_id) == child
+}
+
 pub fn an_edge_may_stay_where_it_is(
   edit text: Sequence<Char>,
   other: SpanId,
