@@ -1,11 +1,7 @@
 # Notes
 
 ## Open questions about the spec
-- **Should shrinking a span of a dividing tier be refused, or leave a blank span behind?** Moving the
-  end of "mor" from 7 to 6 would leave a token of "morning" in no syllable. That isn't among the
-  ticket's reasons to refuse a move, but it breaks rule 3. Here it's refused as a gap, and names
-  "morning", as removing "mor" would. So a dividing span's edge moves only with its parent's, or
-  with the whole boundary. A new blank span would keep rule 3 too, but would block the move back.
+None.
 
 ## Rules that must always hold
 1. Two spans never overlap on a tier that I said may not overlap itself.
@@ -26,6 +22,7 @@
     such span.
 12. Moving a span's edge moves only that edge, of that span and of those under it that share it.
     Every span keeps its id, tier and label, and a refused move changes nothing.
+13. When I move a span's edge, no span under it leaves that edge of a parent that stays.
 
 ## Other rules that a user would notice
 - A span covers at least one token, so there are no point annotations.
@@ -33,7 +30,10 @@
   tiers. Two that meet, by a move or a token edit, become one. Moving one span's edge takes it off
   its boundary, and makes it part of any that it lands on.
 - A span's edge takes along the same edge of each child that has it at that position, and so on
-  down, even if the child has a second parent. Neighbors, parents and unrelated spans stay.
+  down. A child stays if it also shares that edge with a parent that stays, but any other second
+  parent doesn't hold it back. Neighbors, parents and unrelated spans stay.
+- Shrinking a span of a dividing tier is refused as a gap, and names the parent. If a span that
+  moves would itself be left with a gap, the refusal may name that span, as it still is.
 - Moving an edge is refused for an unknown span, or else a position outside the sequence, or else if
   a span would have no tokens or a tier's rule would break. Moving it to where it is changes nothing.
 - Moving an edge is about as quick as moving a boundary.

@@ -54,7 +54,7 @@ On a dividing tier, whatever you haven't marked yet is covered by **blank spans*
 | `add(tier, start, end, label)` | Adds a span, and returns its id. |
 | `relabel(id, label)` | Changes a label. |
 | `move_boundary(origin, target)` | Moves every start and end that's at `origin`, on every tier. |
-| `move_edge(id, edge, position)` | Moves one span's `:start` or `:end`, and the same edge of each of its children, and theirs, that has it at the same position. Every other span stays. |
+| `move_edge(id, edge, position)` | Moves one span's `:start` or `:end`, and the same edge of each of its children, and theirs, that has it at the same position, unless the child also shares it with a parent that stays. Every other span stays. |
 | `split(id, position)` | Splits a span, and each span under it that straddles the cut. Both parts keep the label. The first keeps the id, and the second's is returned. |
 | `join(first, second, label)` | Makes two spans of a tier, and any tokens between them, into one that has the first's id. Their children aren't joined. |
 | `remove(id)` | Removes a span, unless that would leave a gap, or a child with no parent. |
@@ -70,6 +70,10 @@ that has an edge in the same place. In the first example, `text.move_edge(banana
 open the pause before "bread" again. A span of a dividing tier can't move by itself: shrinking it
 would leave a `:gap`, and growing it would run into a neighbor or out of its parent. Move its
 parent's edge, or use `move_boundary` between two syllables.
+
+**A child belongs to every parent that contains it.** Where two turns overlap, nothing says whose
+word it is, so splitting or moving one turn can still change a word in the other. It's best to give
+each speaker tiers of their own.
 
 **An id means something only in its own sequence.** One from another sequence isn't refused, and may
 silently read, edit or remove an unrelated span. So may one from before a sequence was reloaded, or
@@ -152,13 +156,15 @@ tokens.
 | `add` | The span is there, under the id that's returned. Nothing else changes but blank spans, on its own tier and on the tiers that divide it. A blank span's id never passes to a span outside it. | A span, other than a blank one, that it would overlap or have to cut. A parent that it would stick out of, or having no parent |
 | `relabel` | That label changes, and nothing else. | Nothing |
 | `move_boundary` | Every edge at the origin moves, and nothing else changes. | A span that would be left with no tokens, or one that doesn't move and would be part of a broken rule. The obstacle is never `:gap` |
-| `move_edge` | That edge moves, as does the same edge of each child of a span that moves, if it's at the same position. Nothing else changes. An edge can always stay where it is. | A span that would be left with no tokens is named first. Otherwise, a span that doesn't move and would be part of a broken rule, such as a parent that's left with a gap |
+| `move_edge` | That edge moves, as does the same edge of each child of a span that moves, if it's at the same position and isn't shared with a parent that stays. Nothing else changes. An edge can always stay where it is. | A span that would be left with no tokens is named first. Otherwise, a span that would be left with a gap, or one that doesn't move and would be part of another broken rule |
 | `split` | The span is cut, as is each straddling child of a span that's cut. Each leaves just two parts, with its label. The id that's returned is the span's second part's, and nothing else changes. | Nothing |
 | `join` | The first span covers both, with the new label, and the second is gone. Every other span stays, and only blank ones are added. | A third span that it would overlap, or a parent that it would stick out of |
 | `remove` | The span goes, as do the blank spans that are left with no parent. Nothing else changes. | The parent that it divides, or a child that isn't blank and would have no parent |
 | `remove_with_children` | The same, for all spans that are left with no parent. | The parent that it divides |
 | `insert_tokens` | The tokens are there. Every span keeps its id, tier and label, with its edges where `side` puts them. Only `:neither` adds spans, which are blank and cover just the new tokens. | Nothing |
 | `replace_tokens`, `delete_tokens` | The tokens are replaced, and the edges move as "Correcting the tokens" says. No span is added, and only those left with no tokens go. One that isn't blank goes only with `remove_emptied`, and the call returns all of those, in order. | Without `remove_emptied`, the first span that isn't blank and would be left with no tokens |
+
+When a span's edge moves, no span under it leaves that edge of a parent that stays.
 
 Through a token edit, a token outside the edited range stays in exactly the spans that it was in.
 

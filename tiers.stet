@@ -15,6 +15,7 @@ import ./core/lemmas/bounds {
 import ./core/lemmas/moving { move_is_judged }
 import ./core/lemmas/moving_edge { edge_can_stay, edge_move_is_judged }
 import ./core/lemmas/sound { relabel_keeps_rules }
+import ./core/meaning { is_child }
 import ./core/outcomes {
   EdgeMove, collapses, ends_by, has_fresh_ids, is_added, is_declared, is_joined, is_moved,
   is_relabeled, is_removed, is_spliced, is_split, uses_boundary,
@@ -25,7 +26,7 @@ import ./core/refusals {
   is_move_refusal,
 }
 import ./core/report { are_lost, is_answer, is_answer_up_to, is_refusal_of, is_shown }
-import ./core/span_set { Labeled, Place }
+import ./core/span_set { Extent, Labeled, Place }
 import ./core/splice { Splice }
 import ./core/tier { Tier }
 
@@ -272,8 +273,9 @@ pub fn Sequence.move_boundary(edit self, origin: Int, target: Int) fails Refusal
 }
 
 // Moves a span's start or end, and with it the same edge of each of its children, and theirs, that
-// has it at the same position. Every other span stays where it is. So a span of a dividing tier
-// can't move by itself, since it would leave a gap or run into another.
+// has it at the same position, unless the child also shares it with a parent that stays. Every
+// other span stays where it is. So a span of a dividing tier can't move by itself, since it would
+// leave a gap or run into another.
 pub fn Sequence.move_edge(edit self, id: SpanId, edge: Edge, position: Int) fails Refusal {
   spec before = old @layout
 
@@ -294,6 +296,18 @@ pub fn Sequence.move_edge(edit self, id: SpanId, edge: Edge, position: Int) fail
 
   // An edge can always stay where it is.
   claim if before.spans.by_id.get(id)?.extent.position_of(edge) == position { succeeds }
+
+  // No span under it leaves the edge of a parent that stays.
+  claim every child: Extent, parent: Extent {
+    if before.spans.has(child)
+        and before.spans.has(parent)
+        and child.id != id
+        and is_child(before.tiers, child, parent)
+        and child.position_of(edge) == parent.position_of(edge)
+        and @layout.spans.has(parent) {
+      @layout.spans.has(child)
+    }
+  }
 
   extent = @find_span(id).extent
   proof all_end_by(@layout, @tokens.size)

@@ -16,10 +16,12 @@ import ./lemmas/moving_edge { plans_edge_move }
 import ./lemmas/removing { removal_is_judged }
 import ./lemmas/sound { only_adds_blanks, orphans_lost_a_parent }
 import ./lemmas/splitting { split_keeps_rules }
-import ./meaning { gives_way_to, is_blank, is_dividing, is_held, is_inside, is_orphan, is_vacant }
+import ./meaning {
+  gives_way_to, is_blank, is_child, is_dividing, is_held, is_inside, is_orphan, is_vacant,
+}
 import ./outcomes {
   EdgeMove, are_cut, collapses, is_added, is_carried, is_joined, is_moved, is_reached, is_removed,
-  is_span, is_split, is_taken, uses_boundary,
+  is_span, is_split, is_taken, shares_edge, uses_boundary,
 }
 import ./queries
 import ./refusals { blocks_add, blocks_join, blocks_removal }
@@ -327,7 +329,7 @@ pub fn move_boundary(layout: Layout, origin: Size, target: Size, edit change: Ch
   move_all(layout, using_boundary(layout, origin), origin, target, edit change)
 }
 
-// Moves an edge of a span, and of the spans under it that share it. Returns what `move_boundary`
+// Moves an edge of a span, and of the spans under it that go along. Returns what `move_boundary`
 // does.
 pub fn move_edge(
   layout: Layout,
@@ -345,7 +347,7 @@ pub fn move_edge(
     plans_edge_move(layout, change, move)
   }
 
-  move_all(layout, sharing_edge(layout, span, edge), span.position_of(edge), target, edit change)
+  move_all(layout, carried_by_edge(layout, span, edge), span.position_of(edge), target, edit change)
 }
 
 // Moves the edge that each of the spans has at `origin`, and stops at the first that would be left
@@ -410,28 +412,69 @@ fn using_boundary(layout: Layout, position: Size) -> List<Extent> {
   found
 }
 
-// Returns a span, its children that have the same edge at the same position, their children that
-// do, and so on, tier by tier.
-fn sharing_edge(layout: Layout, span: Extent, edge: Edge) -> List<Extent> {
+// Returns a span and those that go along with its edge, tier by tier. A child goes if it shares the
+// edge with a parent that goes, and with none that stays.
+fn carried_by_edge(layout: Layout, span: Extent, edge: Edge) -> List<Extent> {
   proved require layout.spans.has(span)
   claim every it: Extent { result.has(it) == is_carried(layout, span, edge, it) }
 
   position = span.position_of(edge)
-  var found: List<Extent> = [span]
+  var found = Set.of([span])
   for index, tier in layout.tiers {
     invariant every it: Extent {
       found.has(it) == (it == span or (it.tier < index and is_carried(layout, span, edge, it)))
     }
 
-    parents = found.filter(it => tier.parent == it.tier)
-    if parents.is_empty() { continue }
+    parent_tier = tier.parent else continue
+    parents = queries.with_edge_at(layout.spans, parent_tier, edge, position)
+    going = parents.filter(it => found.has(it))
+    if going.is_empty() { continue }
+    staying = parents.filter(it => not found.has(it))
+    children = queries.with_edge_at(layout.spans, index, edge, position)
 
-    // A child has no other edge on its parent's, since it would then lie outside the parent.
-    nearby = queries.bounded_at(layout.spans, index, position)
-    found.append(nearby.filter(child => parents.any(it => it.contains(child))))
+    // Of spans that share an edge, the longer contains the shorter.
+    (longest_going, longest_staying) = (longest(going), longest(staying))
+    carried = children.filter(it => longest_staying < it.end - it.start <= longest_going)
+    prove every it in children {
+      (it.end - it.start <= longest_going) == going.any(parent => parent.contains(it))
+        and (it.end - it.start <= longest_staying) == staying.any(parent => parent.contains(it))
+    }
+
+    prove every it in carried { is_carried(layout, span, edge, it) } by {
+      prove shares_edge(layout, span, edge, it) and it.tier == index and parent_tier < index
+      prove any parent in going {
+        is_child(layout.tiers, it, parent) and is_carried(layout, span, edge, parent)
+      }
+
+      prove every parent: Extent {
+        if is_child(layout.tiers, it, parent) and shares_edge(layout, span, edge, parent) {
+          going.has(parent) and is_carried(layout, span, edge, parent)
+        }
+      }
+    }
+
+    prove every it: Extent {
+      if it.tier == index and it != span and is_carried(layout, span, edge, it) { carried.has(it) }
+    } by {
+      prove children.has(it) and any parent in going { parent.contains(it) }
+      prove every parent in staying { not parent.contains(it) } by {
+        prove shares_edge(layout, span, edge, parent) and not is_carried(layout, span, edge, parent)
+        prove not is_child(layout.tiers, it, parent)
+      }
+    }
+
+    found.extend(carried)
   }
 
-  found
+  found.keys()
+}
+
+// Returns the number of tokens in the longest span, or 0 if there's none.
+fn longest(extents: [Extent]) -> Int {
+  claim every it in extents { it.end - it.start <= result }
+  claim result == 0 or any it in extents { it.end - it.start == result }
+
+  extents.map(it => it.end - it.start).max() else 0
 }
 
 fn is_filler(layout: Layout, extent: Extent, change: Change) -> Bool {

@@ -43,18 +43,29 @@ pub spec fn is_moved(was: Labeled?, now: Labeled?, origin: Int, target: Int) -> 
 }
 
 // Whether a span moves with an edge of `top`. That's so for `top` itself, and for each child of one
-// that moves, if it has the same edge at the same position.
+// that moves, if it has the same edge at the same position and shares it with no parent that stays.
 pub spec fn is_carried(layout: Layout, top: Extent, edge: Edge, it: Extent) -> Bool {
   decreases it.tier
   claim if result { is_inside(it, top) and (it == top or it.tier > top.tier) }
 
-  layout.spans.has(it)
-    and (if edge == :start { it.start == top.start } else { it.end == top.end })
-    and (it == top or any parent: Extent {
-      parent.tier < it.tier
-        and is_child(layout.tiers, it, parent)
-        and is_carried(layout, top, edge, parent)
-    })
+  if not shares_edge(layout, top, edge, it) { return false }
+  if it == top { return true }
+  (any parent: Extent {
+    parent.tier < it.tier
+      and is_child(layout.tiers, it, parent)
+      and is_carried(layout, top, edge, parent)
+  })
+    and every parent: Extent {
+      if parent.tier < it.tier
+          and is_child(layout.tiers, it, parent)
+          and shares_edge(layout, top, edge, parent) {
+        is_carried(layout, top, edge, parent)
+      }
+    }
+}
+
+pub spec fn shares_edge(layout: Layout, top: Extent, edge: Edge, it: Extent) -> Bool {
+  layout.spans.has(it) and if edge == :start { it.start == top.start } else { it.end == top.end }
 }
 
 // A call to move one edge of a span.

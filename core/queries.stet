@@ -1,7 +1,7 @@
 // Finds the spans of a tier that stand in some relation to a span or a position, in no particular
 // order.
 
-import ./span_set { Extent, SpanSet, has_no_repeats, is_found_or_late }
+import ./span_set { Edge, Extent, SpanSet, has_no_repeats, is_found_or_late }
 
 pub fn containing(spans: SpanSet, tier: Size, span: Extent) -> List<Extent> {
   claim has_no_repeats(result)
@@ -77,6 +77,15 @@ pub fn bounded_at(spans: SpanSet, tier: Size, position: Size) -> List<Extent> {
 
   nearby = spans.overlapping(tier, max(position - 1, 0), position + 1)
   nearby.filter(it => it.start == position or it.end == position)
+}
+
+// Returns the spans that have this edge at a position.
+pub fn with_edge_at(spans: SpanSet, tier: Size, edge: Edge, position: Size) -> List<Extent> {
+  claim every it: Extent {
+    result.has(it) == (spans.has(it) and it.tier == tier and it.position_of(edge) == position)
+  }
+
+  bounded_at(spans, tier, position).filter(it => it.position_of(edge) == position)
 }
 
 spec fn is_other(spans: SpanSet, tier: Size, span: Extent, it: Extent) -> Bool {

@@ -85,8 +85,9 @@ pub spec fn empties_a_span(layout: Layout, move: EdgeMove) -> Bool {
   any it: Extent { layout.spans.has(it) and move.collapses(layout, it) }
 }
 
-// A span that would be left with no tokens comes first. Any other that's named is one that stays,
-// and if the edge were moved, would be part of a broken rule in the way that's said.
+// A span that would be left with no tokens comes first. Any other that's named would be part of a
+// broken rule, in the way that's said, if the edge were moved. It's one that stays, unless it would
+// be left with a gap.
 pub spec fn blocks_edge_move(layout: Layout, move: EdgeMove, refusal: Refusal) -> Bool {
   opaque
   :blocked(obstacle, named) = refusal else return false
@@ -96,14 +97,16 @@ pub spec fn blocks_edge_move(layout: Layout, move: EdgeMove, refusal: Refusal) -
     return obstacle == :collapse and move.collapses(layout, span)
   }
 
-  not move.takes(layout, span)
-    and if obstacle == :gap {
-      any token: Int {
-        has_gap(it => move.leaves(layout, it), layout.tiers, span, token)
-      }
-    } else {
-      is_in_the_way(it => move.leaves(layout, it), layout.tiers, obstacle, span)
+  if obstacle == :gap {
+    return any moved: Extent, token: Int {
+      moved.id == span.id
+        and move.leaves(layout, moved)
+        and has_gap(it => move.leaves(layout, it), layout.tiers, moved, token)
     }
+  }
+
+  not move.takes(layout, span)
+    and is_in_the_way(it => move.leaves(layout, it), layout.tiers, obstacle, span)
 }
 
 // A span of a dividing tier would leave a gap in its parent. Any other is only kept by a child that

@@ -139,7 +139,8 @@ test "where parents overlap, only the span's own children move" {
   text.declare("turns", :overlapping)
   text.declare("phrases", :overlapping_within("turns"))
   text.declare("tones", :overlapping_within("phrases"))
-  _ = text.add("turns", 0, 8, "A")
+  end_of_a = each(8, 10)
+  _ = text.add("turns", 0, end_of_a, "A")
   _ = text.add("turns", 4, 8, "B")
   _ = text.add("phrases", 2, 8, "only A's")
   _ = text.add("phrases", 6, 8, "shared")
@@ -147,7 +148,10 @@ test "where parents overlap, only the span's own children move" {
   // The first lies inside B, but in no phrase of B's.
   _ = text.add("tones", 5, 8, "fall")
   _ = text.add("tones", 7, 8, "rise")
-  expect move(edit text, "B", :end, 9) == "4-9:B 6-9:shared 7-9:rise"
+
+  // A holds the shared phrase back only if it ends there too, but A's phrase always holds "rise".
+  expected = if end_of_a == 8 { "4-9:B" } else { "4-9:B 6-9:shared" }
+  expect move(edit text, "B", :end, 9) == expected
 }
 
 test "of several spans in the way, an edge names the one that a boundary would" {

@@ -14,6 +14,10 @@ pub fn holds(outer: Span, inner: Span) -> Bool {
 
 pub fn share_a_token(a: Span, b: Span) -> Bool { max(a.start, b.start) < min(a.end, b.end) }
 
+fn share_edge(a: Span, b: Span, edge: Edge) -> Bool {
+  if edge == :start { a.start == b.start } else { a.end == b.end }
+}
+
 pub fn Model.on(self, tier: Str) -> List<Span> { @spans.filter(it => it.tier == tier) }
 
 fn Model.parent_of(self, tier: Str) -> Text? {
@@ -178,9 +182,10 @@ pub fn Model.move_edge(edit self, span: Span, edge: Edge, position: Int) {
   var moved: List<Span> = [span]
   for tier, _ in @rules {
     for child in @on(tier) {
-      is_child = moved.any(it => @parent_of(tier) == it.tier and holds(it, child))
-      shares_edge = if edge == :start { child.start == span.start } else { child.end == span.end }
-      if is_child and shares_edge { moved.push(child) }
+      parents = @spans.filter(it => @parent_of(tier) == it.tier and holds(it, child))
+      goes_along = share_edge(child, span, edge) and parents.any(it => moved.has(it))
+      is_held_back = parents.any(it => share_edge(child, it, edge) and not moved.has(it))
+      if goes_along and not is_held_back { moved.push(child) }
     }
   }
 

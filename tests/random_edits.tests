@@ -273,8 +273,10 @@ fn run(seed: Int, scale: Int, edit seen: Set<Text>) -> Recording {
         expect expected.is_to_blame(span.id, obstacle)
         expect expected.comes_first(span, obstacle)
 
-        // Unless it would collapse, the span in the way isn't one that the edit itself changes.
-        expect obstacle == :collapse or expected.spans.has(span)
+        // The span in the way isn't one that the edit itself changes, unless it would collapse, or
+        // a move of an edge would leave it with a gap.
+        is_edge_gap = obstacle == :gap and step is :move_edge(_, _, _)
+        expect obstacle == :collapse or is_edge_gap or expected.spans.has(span)
         seen.add(obstacle.name)
         if step is :move_edge(_, _, _) { seen.add("{obstacle.name} of an edge") }
       }

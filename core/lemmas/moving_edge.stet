@@ -67,17 +67,6 @@ proof fn edge_move_is_blocked(
     }
     :gap(parent, token) => {
       prove has_gap(it => move.leaves(layout, it), layout.tiers, parent, token)
-      prove every tier: Size {
-        if move.takes(layout, source(layout, parent))
-            and is_dividing(layout.tiers, tier)
-            and is_parent_tier(layout.tiers, parent.tier, tier) {
-          is_covered(it => move.leaves(layout, it), tier, token)
-        }
-      } by {
-        moved_parent_has_no_gap(layout, move, parent, tier, token)
-      }
-
-      prove layout.spans.has(parent) and not move.takes(layout, parent)
     }
     :crossing(child, parent) => {
       prove layout.spans.has(source(layout, child)) and layout.spans.has(source(layout, parent))
@@ -106,37 +95,4 @@ proof fn edge_move_is_blocked(
 // Where a span was before the move.
 spec fn source(layout: Layout, moved: Extent) -> Extent {
   layout.spans.by_id.get(moved.id)?.extent else moved
-}
-
-// A parent that moves takes along the dividing child at that edge, so a gap is in one that stays.
-proof fn moved_parent_has_no_gap(
-  layout: Layout,
-  move: EdgeMove,
-  parent: Extent,
-  tier: Size,
-  token: Int,
-) {
-  require not empties_a_span(layout, move)
-  require move.leaves(layout, parent) and move.takes(layout, source(layout, parent))
-  require parent.start <= token < parent.end
-  require is_dividing(layout.tiers, tier) and is_parent_tier(layout.tiers, parent.tier, tier)
-  claim is_covered(it => move.leaves(layout, it), tier, token)
-
-  was = source(layout, parent)
-
-  // A token that the parent gains goes to the child that had the nearest one.
-  nearest = min(max(token, was.start), was.end - 1)
-  prove is_covered(it => layout.spans.has(it), tier, nearest)
-  prove every child: Extent {
-    if layout.spans.has(child) and child.tier == tier and child.start <= nearest < child.end {
-      is_covered(it => move.leaves(layout, it), tier, token)
-    }
-  } by {
-    prove is_child(layout.tiers, child, was)
-    prove move.leaves(layout, Extent {
-      ..child,
-      start: move.start_of(layout, child),
-      end: move.end_of(layout, child),
-    })
-  }
 }
