@@ -1,6 +1,42 @@
 // Times calls on tiers that overlap heavily, and panics if they're slower than README.md allows.
 
-import tiers { Sequence }
+import tiers { Refusal, Rule, Sequence, Span }
+
+// A scene has a heap of this many long phrases in one topic, and as many short words.
+const count = 4000
+
+const words_start = count + 10
+const words_end = words_start + 2 * count
+const size = words_end + count + 10
+
+// Which edges the long phrases share with their topic, and where they lie.
+table Heap   | shares_start: Bool | shares_end: Bool | end: Int {
+  identical  | true               | true             | size - 5
+  same_start | true               | false            | size - 5
+  same_end   | false              | true             | size - 5
+  staggered  | false              | false            | size - 5
+  beside     | false              | true             | words_start
+}
+
+// What else is there, besides the long phrases and the short words.
+type Extra =
+  | nothing        // The words depend on the heap if they're under it, so moves may be refused.
+  | short_phrases  // Each word has a phrase of its own.
+  | long_words     // The words overlap heavily too, and one phrase is over everything.
+
+// Each is made on the last of the long phrases, on their boundary or on their topic.
+type Call =
+  | nudge_boundary
+  | move_end_boundary_far
+  | move_start_boundary_far
+  | move_end_of_phrase
+  | move_end_of_topic
+  | move_start_of_topic
+  | split_phrase
+  | split_topic
+  | join_phrases
+  | relabel_phrase
+  | add_phrase
 
 fn time_of<E>(work: fn() fails E) -> Duration fails E {
   started = Clock.monotonic()
@@ -11,6 +47,81 @@ fn time_of<E>(work: fn() fails E) -> Duration fails E {
 fn expect_within(what: Str, elapsed: Duration, limit: Duration) {
   Console.print("{what.pad_end(80)} {elapsed}, of {limit}")
   if elapsed > limit { panic("{what} is too slow") }
+}
+
+fn scene(heap: Heap, rule: Rule, extra: Extra) -> Sequence<()> {
+  var text = Sequence.new(List.filled(size, ()))
+  text.declare("topics", :overlapping)
+  text.declare("phrases", :overlapping_within("topics"))
+  text.declare("words", rule)
+  _ = text.add("topics", 0, size, "everything")
+  _ = text.add("topics", 1, heap.end, "heap")
+
+  // This isn't in the heap's topic, so it holds back the words of a heap that ends where it does.
+  _ = text.add("phrases", 0, words_start, "preamble")
+  scaffold = text.add("phrases", words_start, words_end, "scaffold")
+  for start in words_start..words_end by 2 {
+    _ = text.add("words", start, start + 2, "word")
+    if extra == :short_phrases { _ = text.add("phrases", start, start + 2, "short") }
+  }
+
+  if extra == :long_words {
+    _ = text.add("phrases", 0, size, "everything")
+    for i in 0..count { _ = text.add("words", 1 + i, heap.end + i % 2, "long") }
+  }
+
+  for i in 0..count {
+    start = if heap.shares_start { 1 } else { 1 + i }
+    end = if heap.shares_end { heap.end } else { heap.end - count + 1 + i }
+    _ = text.add("phrases", start, end, "long")
+  }
+
+  if heap != :beside { text.remove(scaffold) }
+  text
+}
+
+fn perform(edit text: Sequence<()>, call: Call, topic: Span, long: [Span]) fails Refusal {
+  phrase = long[count - 1]
+  far = if topic.end == words_start { words_end } else { words_start }
+  middle = (phrase.start + phrase.end) / 2
+  match call {
+    :nudge_boundary => text.move_boundary(topic.end, topic.end - 1)
+    :move_end_boundary_far => text.move_boundary(topic.end, far)
+    :move_start_boundary_far => text.move_boundary(topic.start, words_end)
+    :move_end_of_phrase => text.move_edge(phrase.id, :end, far)
+    :move_end_of_topic => text.move_edge(topic.id, :end, far)
+    :move_start_of_topic => text.move_edge(topic.id, :start, words_end)
+    :split_phrase => _ = text.split(phrase.id, middle)
+    :split_topic => _ = text.split(topic.id, middle)
+    :join_phrases => text.join(phrase.id, long[0].id, "joined")
+    :relabel_phrase => text.relabel(phrase.id, "new")
+    :add_phrase => _ = text.add("phrases", topic.start, topic.end, "new")
+  }
+}
+
+// Returns the time of the quickest of three runs, each on its own copy, since a busy machine can
+// hold up any one of them.
+fn best_time<E>(text: Sequence<()>, work: fn(edit Sequence<()>) fails E) -> Duration fails E {
+  var best = 1h
+  for _ in 0..3 {
+    var fresh = copy text
+    best = min(best, time_of(() => work(edit fresh)))
+  }
+
+  best
+}
+
+// A call may look at each span a few times, and may change it. To look at the long phrases or at
+// the words once for each of the others would take many times the limit.
+fn try_every_call(heap: Heap, rule: Rule, extra: Extra) {
+  text = scene(heap, rule, extra)
+  (topic, long) = (text.spans("topics")[1], text.spans("phrases").filter(it => it.label == "long"))
+  listing = best_time(text, edited => for (name, _) in edited.tiers() { _ = edited.spans(name) })
+  for call in Call.all {
+    elapsed =
+      best_time(text, edited => perform(edit edited, call, topic, long) catch :blocked(_, _) {})
+    expect_within("{heap}, {rule}, {extra}: {call}", elapsed, listing * 100)
+  }
 }
 
 fn move_a_shared_boundary_far() {
@@ -32,4 +143,15 @@ fn move_a_shared_boundary_far() {
   if phrases[4000..] != short or text.spans("words") != words { panic("a short span changed") }
 }
 
-fn main() { move_a_shared_boundary_far() }
+fn main() {
+  for heap in Heap.all {
+    for rule in [Rule.within("phrases"), :divides("phrases")] {
+      try_every_call(heap, rule, :nothing)
+      try_every_call(heap, rule, :short_phrases)
+    }
+
+    try_every_call(heap, :overlapping_within("phrases"), :long_words)
+  }
+
+  move_a_shared_boundary_far()
+}
