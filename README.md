@@ -135,8 +135,8 @@ microseconds (test/scale.stet). Besides token edits, two things take longer:
 - Adding or removing a long span may look at every span under it, even if it changes none of them
   or is refused. Over 80,000 words, that takes 10 to 30 ms.
 - Where many spans of one tier overlap at a place, a call there looks at them all, once for each
-  span that it changes. If the tier has a child tier, moving a boundary that 4,000 of its spans share
-  takes up to half a second, and twice as many take four times as long.
+  span that it changes. A move or a split only does so a few times, so moving a boundary that 4,000
+  spans share takes a few milliseconds, and twice as many take about twice as long.
 
 Moving an edge takes about as long as moving a boundary that the same spans use.
 

@@ -2,7 +2,7 @@
 // the rules can be checked on the outcome while nothing has changed yet.
 
 import ./meaning { is_covered, is_vacant }
-import ./span_set { Extent, Labeled, SpanId, SpanSet }
+import ./span_set { Extent, Labeled, SpanId, SpanSet, Stretch }
 
 pub type Change {
   // The spans that are new, and the new versions of those that change.
@@ -102,6 +102,51 @@ pub fn Change.overlapping(
   var found = before.overlapping(tier, start, end)
   found.retain(extent => not @touched.has(extent.id))
   found.append(@written.overlapping(tier, start, end))
+  found
+}
+
+// Returns what `SpanSet.near` would after the change.
+pub fn Change.near(self, before: SpanSet, tier: Size, stretches: [Stretch]) -> List<Extent> {
+  claim every it in result { @has(before, it) and it.tier == tier }
+  claim every it: Extent {
+    if @has(before, it) and it.tier == tier and it.overlaps_any(stretches) { result.has(it) }
+  }
+
+  if stretches.is_empty() { return [] }
+  var found = before.near(tier, stretches)
+  found.retain(extent => not @touched.has(extent.id))
+  found.append(@written.near(tier, stretches))
+  found
+}
+
+// Returns the tier's spans that are new, and the new versions of those that change.
+pub fn Change.written_on(self, tier: Size) -> List<Extent> {
+  claim every it: Extent { result.has(it) == (@written.has(it) and it.tier == tier) }
+
+  var found = List<Extent>()
+  for _, span in @written.by_id {
+    if span.extent.tier == tier { found.push(span.extent) }
+  }
+
+  found
+}
+
+// Returns the tier's spans that change or go, as they were.
+pub fn Change.former_on(self, before: SpanSet, tier: Size) -> List<Extent> {
+  claim every it: Extent {
+    result.has(it) == (before.has(it) and it.tier == tier and @touched.has(it.id))
+  }
+
+  var found = List<Extent>()
+  for id in @touched {
+    invariant every it: Extent {
+      found.has(it)
+        == (before.has(it) and it.tier == tier and @touched.has(it.id) and not _rest.has(it.id))
+    }
+
+    if before.by_id.get(id) is some(span) and span.extent.tier == tier { found.push(span.extent) }
+  }
+
   found
 }
 

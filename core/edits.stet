@@ -23,6 +23,7 @@ import ./outcomes {
   EdgeMove, are_cut, collapses, is_added, is_carried, is_joined, is_moved, is_reached, is_removed,
   is_span, is_split, is_taken, shares_edge, uses_boundary,
 }
+import ./outline { Outline }
 import ./queries
 import ./refusals { blocks_add, blocks_join, blocks_removal }
 import ./report { Refusal, is_refusal_of }
@@ -259,11 +260,17 @@ fn straddling_descendants(layout: Layout, span: Extent, position: Size) -> List<
     }
 
     parent = tier.parent else continue
+    var parents = found.filter(it => it.tier == parent)
+    if span.tier == parent { parents.push(span) }
+    outline = Outline(parents)
     straddling = layout.spans.overlapping(index, position, position)
-    children = straddling.filter(child => {
-      (span.tier == parent and span.contains(child))
-        or found.any(it => it.tier == parent and it.contains(child))
-    })
+    children = straddling.filter(it => outline.contains(it))
+    prove has_no_repeats(children)
+      and every it in children { layout.spans.has(it) and it.tier == index }
+    prove every it in found { layout.spans.has(it) and it.tier < index }
+    prove every it: Extent {
+      outline.spans.any(outer => is_inside(it, outer)) == parents.any(outer => is_inside(it, outer))
+    }
 
     prove every it: Extent {
       children.has(it) == (it.tier == index and is_reached(layout, span, position, found, it))

@@ -1,12 +1,16 @@
 // Decides whether a change keeps the tiers' rules. It relies on the spans having obeyed them
 // before, and so only looks where the change could have broken one.
+//
+// Thousands of the spans that change may overlap each other, and the same children. So a tier is
+// searched once for all of them, and never once for each.
 
 import ./change { Change }
 import ./meaning {
   are_apart, collide, covers, crosses, has_gap, is_aligned, is_covered, is_disjoint, is_held,
   is_inside, is_misaligned, is_orphan, lies_within, obeys, obeys_all,
 }
-import ./span_set { Extent, SpanSet, last_position }
+import ./outline { Outline }
+import ./span_set { Extent, SpanSet, Stretch, last_position }
 import ./tier { Tier }
 
 // A broken rule, with the spans as they would be after the change.
@@ -179,23 +183,32 @@ fn find_orphan(tier: Size, parent_tier: Size, before: SpanSet, change: Change) -
 
   claim if result is some(found) { found.is_orphan(tier, parent_tier, before, change) }
 
-  for _, span in change.written.by_id {
-    child = span.extent
-    if child.tier == tier and not has_parent(child, parent_tier, before, change) {
-      return :orphan(child)
-    }
+  if without_parent(change.written_on(tier), parent_tier, before, change).first() is some(child) {
+    return :orphan(child)
   }
 
-  for id in change.touched {
-    former = before.by_id.get(id)?.extent else continue
-    if former.tier != parent_tier { continue }
-    (start, end) = lost_stretch(former, before, change)
-    children = change.overlapping(before, tier, start, end)
-    orphans = children.filter(it => not has_parent(it, parent_tier, before, change))
-    if orphans.min_by(it => it.start) is some(child) { return :orphan(child) }
+  // The one that's named is the earliest in the first stretch that has any.
+  stretches = lost_stretches(parent_tier, before, change)
+  orphans = without_parent(change.near(before, tier, stretches), parent_tier, before, change)
+  outline = Outline(orphans)
+  (start, end) = try stretches.first_where(it => outline.overlaps(it))
+  :orphan(try orphans.filter(it => it.start < end and start < it.end).min_by(it => it.start))
+}
+
+// Returns the children that no span of the parent tier contains after the change.
+fn without_parent(
+  children: [Extent],
+  parent_tier: Size,
+  before: SpanSet,
+  change: Change,
+) -> List<Extent> {
+  claim every child: Extent {
+    result.has(child)
+      == (children.has(child) and not is_held(it => change.has(before, it), parent_tier, child))
   }
 
-  none
+  parents = Outline(change.near(before, parent_tier, children.map(first_token)))
+  children.filter(it => not parents.contains(it))
 }
 
 // Whether a span of the parent tier contains the child after the change.
@@ -270,16 +283,22 @@ fn find_gap(tier: Size, parent_tier: Size, before: SpanSet, change: Change) -> V
   claim if result is not none { not covers(it => change.has(before, it), tier, parent_tier) }
   claim if result is some(found) { found.is_gap(tier, parent_tier, before, change) }
 
-  for _, span in change.written.by_id {
-    if span.extent.tier != parent_tier { continue }
-    (start, end) = gained_stretch(span.extent, before)
-    if find_gap_in(tier, parent_tier, before, change, start, end) is some(found) { return found }
+  // Parents that move together gain much the same tokens, so what's just been checked is skipped.
+  var checked: Stretch = (0, 0)
+  gained = gained_stretches(parent_tier, before, change)
+  for at, (start, end) in gained {
+    invariant has_no_gap(tier, parent_tier, before, change, checked)
+    invariant every it in gained[..at] { has_no_gap(tier, parent_tier, before, change, it) }
+
+    if start >= end { continue }
+    if end < checked.0 or checked.1 < start { checked = (start, start) }
+    found = find_gap_in(tier, parent_tier, before, change, start, checked.0)
+      else find_gap_in(tier, parent_tier, before, change, checked.1, end)
+    if found is not none { return found }
+    checked = (min(checked.0, start), max(checked.1, end))
   }
 
-  for id in change.touched {
-    former = before.by_id.get(id)?.extent else continue
-    if former.tier != tier { continue }
-    (start, end) = lost_stretch(former, before, change)
+  for (start, end) in lost_stretches(tier, before, change) {
     if find_gap_in(tier, parent_tier, before, change, start, end) is some(found) { return found }
   }
 
@@ -295,14 +314,7 @@ fn find_gap_in(
   start: Size,
   end: Size,
 ) -> Violation? {
-  claim if result is none {
-    every token in start..end {
-      if is_covered(it => change.has(before, it), parent_tier, token) {
-        is_covered(it => change.has(before, it), tier, token)
-      }
-    }
-  }
-
+  claim if result is none { has_no_gap(tier, parent_tier, before, change, (start, end)) }
   claim if result is not none { not covers(it => change.has(before, it), tier, parent_tier) }
   claim if result is some(found) { found.is_gap(tier, parent_tier, before, change) }
 
@@ -315,39 +327,55 @@ fn find_gap_in(
   none
 }
 
-// Returns the stretch of a written span that its tier may not have covered before.
-fn gained_stretch(written: Extent, before: SpanSet) -> (Size, Size) {
-  claim every token in written.start..written.end {
-    result.0 <= token < result.1 or is_covered(it => before.has(it), written.tier, token)
+spec fn has_no_gap(
+  tier: Size,
+  parent_tier: Size,
+  before: SpanSet,
+  change: Change,
+  stretch: Stretch,
+) -> Bool {
+  every token in stretch.0..stretch.1 {
+    if is_covered(it => change.has(before, it), parent_tier, token) {
+      is_covered(it => change.has(before, it), tier, token)
+    }
   }
-
-  at_start = before.overlapping(written.tier, written.start, written.start + 1)
-  at_end = before.overlapping(written.tier, written.end - 1, written.end)
-  unshared_stretch(written, at_start, at_end)
 }
 
-// Returns the stretch of a former span that its tier may no longer hold in one piece.
-fn lost_stretch(former: Extent, before: SpanSet, change: Change) -> (Size, Size) {
-  claim every part: Extent {
-    if is_inside(part, former) {
-      part.overlaps(result.0, result.1) or is_held(it => change.has(before, it), former.tier, part)
+// Returns the stretch of each of the tier's written spans that it may not have covered before.
+fn gained_stretches(tier: Size, before: SpanSet, change: Change) -> List<Stretch> {
+  claim every token: Size {
+    if is_covered(it => change.has(before, it), tier, token) {
+      is_covered(it => before.has(it), tier, token) or result.any(it => it.0 <= token < it.1)
     }
   }
 
-  claim every token in former.start..former.end {
-    result.0 <= token < result.1 or is_covered(it => change.has(before, it), former.tier, token)
-  }
-
-  at_start = change.overlapping(before, former.tier, former.start, former.start + 1)
-  at_end = change.overlapping(before, former.tier, former.end - 1, former.end)
-  unshared_stretch(former, at_start, at_end)
+  written = change.written_on(tier)
+  around = Outline(before.near(tier, outer_tokens(written)))
+  written.map(it => around.unshared_stretch(it))
 }
 
-// Trims from a span what it shares with the spans that cover its first token and its last. Any part
-// of the span that doesn't overlap the result is inside one of those, so splitting or stretching a
-// long parent doesn't cost a look at all its children. The result may end before it starts.
-fn unshared_stretch(span: Extent, at_start: [Extent], at_end: [Extent]) -> (Size, Size) {
-  start = at_start.max_by(it => it.end)?.end else span.start
-  end = at_end.min_by(it => it.start)?.start else span.end
-  (start, end)
+// Returns the stretch of each of the tier's former spans that it may no longer hold in one piece.
+fn lost_stretches(tier: Size, before: SpanSet, change: Change) -> List<Stretch> {
+  claim every part: Extent {
+    if is_held(it => before.has(it), tier, part) {
+      is_held(it => change.has(before, it), tier, part) or part.overlaps_any(result)
+    }
+  }
+
+  claim every token: Size {
+    if is_covered(it => before.has(it), tier, token) {
+      is_covered(it => change.has(before, it), tier, token)
+        or result.any(it => it.0 <= token < it.1)
+    }
+  }
+
+  former = change.former_on(before, tier)
+  around = Outline(change.near(before, tier, outer_tokens(former)))
+  former.map(it => around.unshared_stretch(it))
+}
+
+fn first_token(span: Extent) -> Stretch { (span.start, span.start + 1) }
+
+fn outer_tokens(spans: [Extent]) -> List<Stretch> {
+  spans.map(first_token) + spans.map(it => (it.end - 1, it.end))
 }

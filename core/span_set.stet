@@ -14,6 +14,10 @@ pub data Extent { id: SpanId, tier: Size, start: Size, end: Size } where start <
 // Where a span that has no id yet is going to be.
 pub data Place { tier: Size, start: Size, end: Size } where start < end
 
+// A start and an end, which may be in either order. `Extent.overlaps` says what a search of it
+// finds.
+pub type Stretch = (Size, Size)
+
 // One of a span's two edges.
 pub type Edge = start | end
 
@@ -29,6 +33,10 @@ pub fn Extent.contains(self, other: Extent) -> Bool { @start <= other.start and 
 // Whether the span starts before `end` and ends after `start`. If those two are equal, that means
 // that it straddles the position.
 pub spec fn Extent.overlaps(self, start: Int, end: Int) -> Bool { @start < end and start < @end }
+
+pub spec fn Extent.overlaps_any(self, stretches: [Stretch]) -> Bool {
+  any stretch in stretches { @overlaps(stretch.0, stretch.1) }
+}
 
 pub spec fn has_no_repeats(extents: [Extent]) -> Bool { extents.all_distinct(it => it.id) }
 
@@ -155,6 +163,74 @@ pub fn SpanSet.overlapping(self, tier: Size, start: Size, end: Size) -> List<Ext
   }
 
   found
+}
+
+// Returns the tier's spans that overlap any of the stretches, and perhaps some that lie between two
+// of those. It looks at a span only once, where a search of each stretch could find it every time.
+// The order is that of `overlapping`.
+pub fn SpanSet.near(self, tier: Size, stretches: [Stretch]) -> List<Extent> {
+  claim every it in result { @has(it) and it.tier == tier }
+  claim every it: Extent {
+    if @has(it) and it.tier == tier and it.overlaps_any(stretches) { result.has(it) }
+  }
+
+  var found = List<Extent>()
+  for at, band in @bands {
+    invariant every it in found { @has(it) and it.tier == tier }
+    invariant every it: Extent {
+      if @has(it)
+          and it.tier == tier
+          and it.overlaps_any(stretches)
+          and @bands[..at].has(band_of(it)) {
+        found.has(it)
+      }
+    }
+
+    if band.tier == tier { found.append(@near_in(band, stretches)) }
+  }
+
+  found
+}
+
+fn SpanSet.near_in(self, band: Band, stretches: [Stretch]) -> List<Extent> {
+  claim every it in result { @has(it) and band_of(it) == band }
+  claim every it: Extent {
+    if @has(it) and band_of(it) == band and it.overlaps_any(stretches) { result.has(it) }
+  }
+
+  var found = List<Extent>()
+  searches = merge_close(stretches, band.reach)
+  for at, (start, end) in searches {
+    invariant every it in found { @has(it) and band_of(it) == band }
+    invariant every it: Extent {
+      if @has(it) and band_of(it) == band and it.overlaps_any(searches[..at]) { found.has(it) }
+    }
+
+    var more = List<Extent>()
+    @add_overlapping(band, start, end, edit more)
+    found.append(more)
+  }
+
+  found
+}
+
+// Puts stretches in order, and makes one of any that are less than `distance` apart.
+fn merge_close(stretches: [Stretch], distance: Size) -> List<Stretch> {
+  claim every it in stretches { result.any(wide => wide.0 <= it.0 and it.1 <= wide.1) }
+
+  in_order = stretches.sorted_by(it => it.0)
+  var merged = List<Stretch>()
+  for at, (start, end) in in_order {
+    invariant every it in in_order[..at] { merged.any(wide => wide.0 <= it.0 and it.1 <= wide.1) }
+
+    if merged.last() is some((first, last)) and start - last < distance {
+      merged[merged.size - 1] = (min(first, start), max(last, end))
+    } else {
+      merged.push((start, end))
+    }
+  }
+
+  merged
 }
 
 fn SpanSet.add_overlapping(self, band: Band, start: Size, end: Size, edit found: List<Extent>) {

@@ -30,6 +30,23 @@ test "a search agrees with a scan of a plain list" (steps: List<Step>) {
   }
 }
 
+test "a search of several stretches finds each span once, in the order that a search of one does" (
+  placed: List<(Position, u8)>,
+  stretches: List<(Position, Position)>,
+) {
+  var spans = SpanSet.new()
+  for id, (start, pick) in placed {
+    end = start + lengths[Int(pick) % lengths.size]
+    spans.put(Extent { id: SpanId(id), tier: 0, start, end }, "")
+  }
+
+  found = spans.near(0, stretches.map(it => (Size(it.0), Size(it.1))))
+  expect Set.of(found).size == found.size
+  for (start, end) in stretches {
+    expect found.filter(it => it.start < end and start < it.end) == spans.overlapping(0, start, end)
+  }
+}
+
 test "a span is found from its first and last tokens, and not from those beside it" {
   extent = Extent { id: SpanId(0), tier: 0, start: 10, end: 10 + lengths[each(0..lengths.size)] }
   var spans = SpanSet.new()
