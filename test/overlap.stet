@@ -143,6 +143,41 @@ fn move_a_shared_boundary_far() {
   if phrases[4000..] != short or text.spans("words") != words { panic("a short span changed") }
 }
 
+fn remove_windows_in_order() {
+  var text = Sequence.new(List.filled(6000, ()))
+  text.declare("windows", :overlapping)
+  for name in ["beats", "bars"] { text.declare(name, :divides("windows")) }
+  windows = List.filled_by(5000, start => text.add("windows", start, start + 1000, "window"))
+  expect_sizes(text, [5000, 5999, 5999])
+  elapsed = time_of(() => {
+    text.remove(windows[0])
+    expect_sizes(text, [4999, 5998, 5998])
+    for window in windows[1..] { text.remove(window) }
+  })
+
+  expect_within("removing 5,000 windows", elapsed, 3s)
+  expect_sizes(text, [0, 0, 0])
+}
+
+fn remove_one_of_many_topics() {
+  var text = Sequence.new(List.filled(80_000, ()))
+  text.declare("topics", :overlapping)
+  text.declare("words", :within("topics"))
+  first = text.add("topics", 0, 80_000, "topic")
+  for start in 0..80_000 { _ = text.add("words", start, start + 1, "word") }
+  for _ in 1..1000 { _ = text.add("topics", 0, 80_000, "topic") }
+  elapsed = best_time(text, edited => edited.remove_with_children(first))
+  expect_within("removing one of 1,000 topics over 80,000 words", elapsed, 30ms)
+
+  text.remove_with_children(first)
+  expect_sizes(text, [999, 80_000])
+}
+
+fn expect_sizes(text: Sequence<()>, expected: [Int]) {
+  sizes: List<Int> = text.tiers().map(it => text.spans(it.0).size)
+  if sizes != expected { panic("the tiers have {sizes} spans, and not {expected}") }
+}
+
 fn main() {
   for heap in Heap.all {
     for rule in [Rule.within("phrases"), :divides("phrases")] {
@@ -154,4 +189,6 @@ fn main() {
   }
 
   move_a_shared_boundary_far()
+  remove_windows_in_order()
+  remove_one_of_many_topics()
 }
