@@ -24,7 +24,7 @@ type Extra =
   | short_phrases  // Each word has a phrase of its own.
   | long_words     // The words overlap heavily too, and one phrase is over everything.
 
-// Each is made on the last of the long phrases, on their boundary or on their topic.
+// Each is made on the last of the long phrases, on their boundary or on the topics.
 type Call =
   | nudge_boundary
   | move_end_boundary_far
@@ -37,6 +37,10 @@ type Call =
   | join_phrases
   | relabel_phrase
   | add_phrase
+  | remove_phrase
+  | remove_phrase_with_children
+  | remove_topics
+  | remove_topics_with_children
 
 fn time_of<E>(work: fn() fails E) -> Duration fails E {
   started = Clock.monotonic()
@@ -45,7 +49,7 @@ fn time_of<E>(work: fn() fails E) -> Duration fails E {
 }
 
 fn expect_within(what: Str, elapsed: Duration, limit: Duration) {
-  Console.print("{what.pad_end(80)} {elapsed}, of {limit}")
+  Console.print("{what.pad_end(84)} {elapsed}, of {limit}")
   if elapsed > limit { panic("{what} is too slow") }
 }
 
@@ -96,6 +100,12 @@ fn perform(edit text: Sequence<()>, call: Call, topic: Span, long: [Span]) fails
     :join_phrases => text.join(phrase.id, long[0].id, "joined")
     :relabel_phrase => text.relabel(phrase.id, "new")
     :add_phrase => _ = text.add("phrases", topic.start, topic.end, "new")
+    :remove_phrase => text.remove(phrase.id)
+    :remove_phrase_with_children => text.remove_with_children(phrase.id)
+    :remove_topics => for span in reverse text.spans("topics") { text.remove(span.id) }
+    :remove_topics_with_children => for span in text.spans("topics") {
+      text.remove_with_children(span.id)
+    }
   }
 }
 
