@@ -17,7 +17,8 @@ import ./lemmas/removing { removal_is_judged }
 import ./lemmas/sound { only_adds_blanks, orphans_lost_a_parent }
 import ./lemmas/splitting { split_keeps_rules }
 import ./meaning {
-  gives_way_to, is_blank, is_child, is_dividing, is_held, is_inside, is_orphan, is_vacant,
+  gives_way_to, is_blank, is_child, is_dividing, is_held, is_inside, is_orphan, is_parent_tier,
+  is_vacant,
 }
 import ./outcomes {
   EdgeMove, are_cut, collapses, is_added, is_carried, is_joined, is_moved, is_reached, is_removed,
@@ -121,7 +122,6 @@ pub fn remove(layout: Layout, span: Extent, orphans: Orphans, edit change: Chang
     invariant change.written.by_id.is_empty() and change.touched.has(span.id)
     invariant every id in change.touched {
       layout.spans.by_id.get(id) is some(it)
-        and is_inside(it.extent, span)
         and (id == span.id or below[..at].any(done => done.0 == it.extent.tier))
     }
 
@@ -135,7 +135,7 @@ pub fn remove(layout: Layout, span: Extent, orphans: Orphans, edit change: Chang
     spec earlier = change
     proof orphans_lost_a_parent(layout, change)
     prove parent < tier and span.tier < tier and every done in below[..at] { done.0 < tier }
-    remove_orphans(layout, span, tier, parent, orphans, edit change)
+    remove_orphans(layout, tier, parent, orphans, edit change)
     prove every it: Extent {
       if it.tier < tier {
         change.has(layout.spans, it) == earlier.has(layout.spans, it)
@@ -168,29 +168,20 @@ pub fn remove(layout: Layout, span: Extent, orphans: Orphans, edit change: Chang
   proof removal_is_judged(layout, change, span, orphans == :all)
 }
 
-// Removes the spans of a tier that lay inside `span`, may go, and no longer have a parent.
-fn remove_orphans(
-  layout: Layout,
-  span: Extent,
-  tier: Size,
-  parent: Size,
-  orphans: Orphans,
-  edit change: Change,
-) {
-  proved require change.written.by_id.is_empty() and tier != parent and tier < layout.tiers.size
+// Removes the spans of a tier that may go, and no longer have a parent.
+fn remove_orphans(layout: Layout, tier: Size, parent: Size, orphans: Orphans, edit change: Change) {
+  proved require change.written.by_id.is_empty() and is_parent_tier(layout.tiers, parent, tier)
   claim change.written.by_id.is_empty()
   claim every id: SpanId {
     change.touched.has(id)
       == ((old change).touched.has(id)
         or (layout.spans.by_id.get(id) is some(it)
           and it.extent.tier == tier
-          and it.extent != span
-          and is_inside(it.extent, span)
           and (orphans == :all or is_blank(layout.tiers, it))
           and not is_held(left => (old change).has(layout.spans, left), parent, it.extent)))
   }
 
-  children = queries.inside(layout.spans, tier, span)
+  children = rules.left_without_parent(tier, parent, layout.spans, change)
   for at, child in children {
     invariant change.written.by_id.is_empty()
     invariant every id: SpanId {
@@ -198,14 +189,10 @@ fn remove_orphans(
         == ((old change).touched.has(id)
           or (layout.spans.by_id.get(id) is some(it)
             and children[..at].has(it.extent)
-            and (orphans == :all or is_blank(layout.tiers, it))
-            and not is_held(left => (old change).has(layout.spans, left), parent, it.extent)))
+            and (orphans == :all or is_blank(layout.tiers, it))))
     }
 
-    may_go = orphans == :all or is_filler(layout, child, change)
-    if may_go and not rules.has_parent(child, parent, layout.spans, change) {
-      change.remove(child.id)
-    }
+    if orphans == :all or is_filler(layout, child, change) { change.remove(child.id) }
   }
 }
 

@@ -187,12 +187,39 @@ fn find_orphan(tier: Size, parent_tier: Size, before: SpanSet, change: Change) -
     return :orphan(child)
   }
 
+  orphans = left_without_parent(tier, parent_tier, before, change)
+  if orphans.is_empty() { return none }
+
   // The one that's named is the earliest in the first stretch that has any.
-  stretches = lost_stretches(parent_tier, before, change)
-  orphans = without_parent(change.near(before, tier, stretches), parent_tier, before, change)
   outline = Outline(orphans)
-  (start, end) = try stretches.first_where(it => outline.overlaps(it))
+  (start, end) =
+    try lost_stretches(parent_tier, before, change).first_where(it => outline.overlaps(it))
   :orphan(try orphans.filter(it => it.start < end and start < it.end).min_by(it => it.start))
+}
+
+// Returns the tier's spans that the change leaves with no parent, by what it does to the parents.
+pub fn left_without_parent(
+  tier: Size,
+  parent_tier: Size,
+  before: SpanSet,
+  change: Change,
+) -> List<Extent> {
+  claim every child in result {
+    change.has(before, child)
+      and child.tier == tier
+      and not is_held(it => change.has(before, it), parent_tier, child)
+  }
+
+  claim every child: Extent {
+    if change.has(before, child)
+        and child.tier == tier
+        and is_held(it => before.has(it), parent_tier, child) {
+      result.has(child) or is_held(it => change.has(before, it), parent_tier, child)
+    }
+  }
+
+  children = change.near(before, tier, lost_stretches(parent_tier, before, change))
+  without_parent(children, parent_tier, before, change)
 }
 
 // Returns the children that no span of the parent tier contains after the change.
@@ -209,14 +236,6 @@ fn without_parent(
 
   parents = Outline(change.near(before, parent_tier, children.map(first_token)))
   children.filter(it => not parents.contains(it))
-}
-
-// Whether a span of the parent tier contains the child after the change.
-pub fn has_parent(child: Extent, parent_tier: Size, before: SpanSet, change: Change) -> Bool {
-  claim result == is_held(it => change.has(before, it), parent_tier, child)
-
-  change.overlapping(before, parent_tier, child.start, child.start + 1)
-    .any(it => it.contains(child))
 }
 
 // Only parents that overlap each other can have a crossing without an orphan.
@@ -298,7 +317,13 @@ fn find_gap(tier: Size, parent_tier: Size, before: SpanSet, change: Change) -> V
     checked = (min(checked.0, start), max(checked.1, end))
   }
 
-  for (start, end) in lost_stretches(tier, before, change) {
+  // Most of what's lost goes along with its parent, and needs no search of its own.
+  lost = lost_stretches(tier, before, change).filter(it => it.0 < it.1)
+  parents = Outline(change.near(before, parent_tier, lost))
+  for at, (start, end) in lost {
+    invariant every it in lost[..at] { has_no_gap(tier, parent_tier, before, change, it) }
+
+    if not parents.overlaps((start, end)) { continue }
     if find_gap_in(tier, parent_tier, before, change, start, end) is some(found) { return found }
   }
 
