@@ -249,6 +249,7 @@ fn straddling_descendants(layout: Layout, span: Extent, position: Size) -> List<
     parent = tier.parent else continue
     var parents = found.filter(it => it.tier == parent)
     if span.tier == parent { parents.push(span) }
+    spec all_parents = parents
     outline = Outline(parents)
     straddling = layout.spans.overlapping(index, position, position)
     children = straddling.filter(it => outline.contains(it))
@@ -256,7 +257,8 @@ fn straddling_descendants(layout: Layout, span: Extent, position: Size) -> List<
       and every it in children { layout.spans.has(it) and it.tier == index }
     prove every it in found { layout.spans.has(it) and it.tier < index }
     prove every it: Extent {
-      outline.spans.any(outer => is_inside(it, outer)) == parents.any(outer => is_inside(it, outer))
+      outline.spans.any(outer => is_inside(it, outer))
+        == all_parents.any(outer => is_inside(it, outer))
     }
 
     prove every it: Extent {

@@ -15,15 +15,16 @@ spec fn is_rising(spans: [Extent]) -> Bool {
   }
 }
 
-pub fn Outline.new(extents: [Extent]) -> Outline {
-  claim every it in result.spans { extents.has(it) }
-  claim every it in extents { result.spans.any(outer => is_inside(it, outer)) }
+pub fn Outline.new(take extents: List<Extent>) -> Outline {
+  claim every it in result.spans { (old extents).has(it) }
+  claim every it in old extents { result.spans.any(outer => is_inside(it, outer)) }
 
-  in_order = extents.sorted_by(it => it.start)
+  if extents.size <= 1 { return Outline { spans: extents } }
+  extents.sort_by(it => it.start)
   var spans = List<Extent>()
-  for at, extent in in_order {
-    invariant is_rising(spans) and every it in spans { in_order[..at].has(it) }
-    invariant every it in in_order[..at] { spans.any(outer => is_inside(it, outer)) }
+  for at, extent in extents {
+    invariant is_rising(spans) and every it in spans { extents[..at].has(it) }
+    invariant every it in extents[..at] { spans.any(outer => is_inside(it, outer)) }
 
     if spans.last() is some(last) and extent.end <= last.end { continue }
     spans.push(extent)

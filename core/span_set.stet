@@ -174,6 +174,7 @@ pub fn SpanSet.near(self, tier: Size, stretches: [Stretch]) -> List<Extent> {
     if @has(it) and it.tier == tier and it.overlaps_any(stretches) { result.has(it) }
   }
 
+  if stretches is [only] { return @overlapping(tier, only.0, only.1) }
   var found = List<Extent>()
   for at, band in @bands {
     invariant every it in found { @has(it) and it.tier == tier }
