@@ -2,6 +2,7 @@
 // terms of tokens and of the public calls, as a check on the way that core/meaning.stet,
 // core/outcomes.stet and core/refusals.stet word the rules.
 
+import json
 import ./core/layout { Layout }
 import ./core/report { Span }
 import ./core/span_set { Extent, SpanId }
@@ -276,4 +277,10 @@ pub fn correcting_a_typo_moves_nothing(
   was = text.get(id)
   text.replace_tokens(start, start + tokens.size, tokens) catch _ { return false }
   text.get(id) == was
+}
+
+pub fn a_span_is_read_back_from_json(span: Span) -> Bool {
+  claim result
+
+  json.try_decode<Span>(json.encode(span)) == span
 }

@@ -1,5 +1,6 @@
 // Makes random edits under random tiers, and holds each outcome and each query to the model.
 
+import json { Json }
 import random { Rng }
 import tiers { Edge, Refusal, Rule, Sequence, Side, Span, SpanId }
 import ./model { Model, holds, new_id, share_a_token }
@@ -347,4 +348,20 @@ test "a sequence can be rebuilt from its tiers and spans" (seed: u32) {
   rebuilt = Recording { ..recording, text }
   expect comparable(rebuilt.snapshot().spans, Set())
     == comparable(recording.snapshot().spans, Set())
+}
+
+// All that README.md says to write out.
+data Saved is Json { tokens: List<Text>, tiers: List<(Text, Rule)>, spans: List<Span> }
+
+test "all that a sequence is rebuilt from can be saved as JSON" (seed: u32, label: Text) {
+  var seen = Set<Text>()
+  var text = run(seed, 0, edit seen).text
+  for span in text.spans("t0") { text.relabel(span.id, label) }
+  saved = Saved {
+    tokens: text.tokens.map(_ => label),
+    tiers: text.tiers(),
+    spans: text.tiers().flat_map(it => text.spans(it.0)),
+  }
+
+  expect json.decode<Saved>(json.encode(saved)) == saved
 }
