@@ -23,6 +23,7 @@ None.
 12. Moving a span's edge moves only that edge, of that span and of those under it that share it.
     Every span keeps its id, tier and label, and a refused move changes nothing.
 13. When I move a span's edge, no span under it leaves that edge of a parent that stays.
+14. A span that's written as JSON and read back is the same span.
 
 ## Other rules that a user would notice
 - A span covers at least one token, so there are no point annotations.

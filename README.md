@@ -128,7 +128,9 @@ and 100,000 of them add half a millisecond.
 The span can be on any tier, and is never in its own result. Results are copies, ordered by start,
 then end, then age. `get(id)` and `tokens_of(id)` read one span. To save a sequence, write out its
 `tokens`, `tiers()` and each tier's `spans`, and to load it, declare and add them in that order.
-The spans then get new ids, so don't save an id to find its span by later.
+The spans then get new ids, so don't save an id to find its span by later. The tiers and spans can go
+in a JSON record of yours, where a span is written as
+`{"id":1,"tier":"words","start":0,"end":6,"label":"banana"}`.
 
 With a million words and their syllables, an edit or a query of a few short spans takes 1 to 10
 microseconds (test/scale.stet). Besides token edits, two things take longer:
@@ -175,6 +177,8 @@ the span that's named is really in the way, for the reason that's given, and is 
 names and labels. With a limit, `following` returns the first that many. A query fails only for a
 bad argument, which it names. `get`, `tokens_of` and `tiers` return what the sequence holds.
 
+**Saving.** A span that's written as JSON and read back is the same span.
+
 **Where the proofs stop.** They're about calls that return, so they don't rule out a panic, and say
 nothing about time. Each is proved for just one type of token, though the code never looks at a
 token.
@@ -193,7 +197,7 @@ the rest:
 - where one blank span ends and the next begins after `declare`, `add` or `join`
 - which span a refusal names when several are in the way, other than for a token edit
 - the text of a refusal
-- that a sequence can be saved and rebuilt
+- that a sequence can be saved and rebuilt, and the names of a span's fields in JSON
 
 test/speed.stet fails if token edits get too slow, or if moving an edge gets much slower than moving
 a boundary. test/scale.stet prints how long the other calls take, but nothing fails if they get

@@ -1,5 +1,6 @@
 // What a user is told: spans with their tiers' names and their labels, and why an edit was refused.
 
+import json { Json }
 import ./change { Change }
 import ./layout { Layout }
 import ./meaning { are_apart, is_blank, is_inside, is_parent_tier }
@@ -12,6 +13,9 @@ import ./splice { Splice }
 // A copy of a span, which later edits don't change. It covers the tokens from `start` up to but not
 // including `end`.
 pub data Span { id: SpanId, tier: Text, start: Int, end: Int, label: Text }
+
+// Without this line, a caller's record couldn't tell whether to write the fields or the text.
+pub Span is Json
 
 pub Span is Shown {
   fn text(self) -> Text { "{@tier} \"{@label}\" at {@start}..{@end}" }
