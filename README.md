@@ -92,6 +92,10 @@ Every tier follows these edits, and each span that's left keeps its id, tier and
 there, `:after` for those that start there, or `:neither`, which is the default. If that leaves the
 new tokens inside a parent but uncovered on a tier that divides it, they get a blank span.
 
+**Replace words one at a time.** Replacing several in one go keeps the boundaries between them by
+position, whatever the new tokens say. If "I like" becomes "We all like", its words then cover "W"
+and " all like".
+
 A blank span that's left with no tokens just goes. Any other blocks the edit, with `:collapse`. Pass
 `remove_emptied: true` to remove those too. The call then returns them as they were, ordered by tier
 as declared, then by start, end and age. A refusal names the first of that list.
@@ -109,11 +113,11 @@ for span in text.delete_tokens(0, 7, remove_emptied: true) { Console.print("lost
 lost words "banana" at 0..6
 ```
 
-A token edit takes time for the spans at and after it, unless it replaces by as many tokens. With
-100,000 words of three syllables each, that's about a microsecond at the end, and 0.2 s at the very
-start (test/speed.stet). Of the spans that end before it, it only steps over those that start
-within 16 times their own length of it. Those are few unless a tier overlaps itself heavily there,
-and 100,000 of them add half a millisecond.
+A token edit takes time for the tokens and spans at and after it, or just for those at it if it
+replaces by as many tokens. With 100,000 words of three syllables each, that's about a microsecond
+at the end, and 0.2 s at the very start (test/speed.stet). Of the spans that end before it, it only
+steps over those that start within 16 times their own length of it. Those are few unless a tier
+overlaps itself heavily there, and 100,000 of them add half a millisecond.
 
 ## Queries
 | Call | Returns the tier's spans that |
@@ -128,17 +132,24 @@ and 100,000 of them add half a millisecond.
 The span can be on any tier, and is never in its own result. Results are copies, ordered by start,
 then end, then age. `get(id)` and `tokens_of(id)` read one span. To save a sequence, write out its
 `tokens`, `tiers()` and each tier's `spans`, and to load it, declare and add them in that order.
-The spans then get new ids, so don't save an id to find its span by later. The tiers and spans can go
-in a JSON record of yours, where a span is written as
+The spans then get new ids, so don't save an id to find its span by later. The tiers and spans can
+go in a JSON record of yours, where a span is written as
 `{"id":1,"tier":"words","start":0,"end":6,"label":"banana"}`.
 
-With a million words and their syllables, an edit or a query of a few short spans takes 1 to 10
-microseconds (test/scale.stet). Besides token edits, two things take longer:
+## Time
+With a few tiers, and a million words and their syllables, an edit or a query of a few short spans
+takes up to about 10 microseconds (test/scale.stet). Besides token edits, these take longer:
+- A call takes time for each span that it returns, changes, or would change if it weren't refused.
+  Removing 80,000 words with their syllables, or giving each a blank syllable by `declare`, takes
+  0.1 to 0.2 s. Declaring a dividing tier also looks at every other span.
 - Adding or removing a long span may look at every span under it, even if it changes none of them
-  or is refused. Over 80,000 words, that takes 10 to 30 ms.
-- Where many spans of one tier overlap at a place, a call there looks at them all, once for each
-  span that it changes. A move or a split only does so a few times, so moving a boundary that 4,000
-  spans share takes a few milliseconds, and twice as many take about twice as long.
+  or is refused. So may a join or a move, at the spans that it passes over. Over 80,000 words, that
+  takes up to about 30 ms for each tier of that size.
+- Where many spans of one tier overlap, a call at or near that place looks at them all, a few times
+  for each child tier. Moving a boundary that 4,000 of them share takes about 5 ms, however far it
+  goes, and twice as many take about twice as long (test/overlap.stet).
+- Only a call that makes blank spans looks at those overlapping spans again for each that it makes.
+  Declaring a tier that divides 5,000 windows, each over 1,000 tokens, takes 0.1 to 0.2 s.
 
 Moving an edge takes about as long as moving a boundary that the same spans use.
 
@@ -200,5 +211,5 @@ the rest:
 - that a sequence can be saved and rebuilt, and the names of a span's fields in JSON
 
 test/speed.stet fails if token edits get too slow, or if moving an edge gets much slower than moving
-a boundary. test/scale.stet prints how long the other calls take, but nothing fails if they get
-slower.
+a boundary. test/overlap.stet fails if an edit to the spans gets too slow where thousands of them
+overlap. test/scale.stet prints how long the other calls take, but nothing fails if they get slower.
