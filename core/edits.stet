@@ -242,6 +242,8 @@ fn straddling_descendants(layout: Layout, span: Extent, position: Size) -> List<
   var found = List<Extent>()
   for index, tier in layout.tiers {
     invariant has_no_repeats(found) and every it in found { it.tier > span.tier }
+
+    // A parent comes before its children, so the earlier tiers are complete.
     invariant every it: Extent {
       found.has(it) == (it.tier < index and is_reached(layout, span, position, found, it))
     }
@@ -455,7 +457,6 @@ fn carried_by_edge(layout: Layout, span: Extent, edge: Edge) -> List<Extent> {
       prove children.has(it) and any parent in going { parent.contains(it) }
       prove every parent in staying { not parent.contains(it) } by {
         prove shares_edge(layout, span, edge, parent) and not is_carried(layout, span, edge, parent)
-        prove not is_child(layout.tiers, it, parent)
       }
     }
 

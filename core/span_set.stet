@@ -177,7 +177,6 @@ pub fn SpanSet.near(self, tier: Size, stretches: [Stretch]) -> List<Extent> {
   if stretches is [only] { return @overlapping(tier, only.0, only.1) }
   var found = List<Extent>()
   for at, band in @bands {
-    invariant every it in found { @has(it) and it.tier == tier }
     invariant every it: Extent {
       if @has(it)
           and it.tier == tier
@@ -202,7 +201,6 @@ fn SpanSet.near_in(self, band: Band, stretches: [Stretch]) -> List<Extent> {
   var found = List<Extent>()
   searches = merge_close(stretches, band.reach)
   for at, (start, end) in searches {
-    invariant every it in found { @has(it) and band_of(it) == band }
     invariant every it: Extent {
       if @has(it) and band_of(it) == band and it.overlaps_any(searches[..at]) { found.has(it) }
     }

@@ -92,7 +92,6 @@ proof fn orphan_depends(layout: Layout, change: Change, span: Extent, child: Ext
       depends_on(layout, child, span)
     }
   } by {
-    prove change.touched.has(parent.id)
     if parent != span {
       orphan_depends(layout, change, span, parent)
       prove every other: Extent {
