@@ -1,8 +1,8 @@
 // Decides whether a change keeps the tiers' rules. It relies on the spans having obeyed them
 // before, and so only looks where the change could have broken one.
 //
-// Thousands of the spans that change may overlap each other, and the same children. So a tier is
-// searched once for all of them, and never once for each.
+// Thousands of the spans that change may overlap each other, and the same children. So the
+// searches for orphans and gaps go through a tier once for all of them, and not once for each.
 
 import ./change { Change }
 import ./meaning {
