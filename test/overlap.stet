@@ -109,11 +109,11 @@ fn perform(edit text: Sequence<()>, call: Call, topic: Span, long: [Span]) fails
   }
 }
 
-// Returns the time of the quickest of three runs, each on its own copy, since a busy machine can
+// Returns the time of the quickest of five runs, each on its own copy, since a busy machine can
 // hold up any one of them.
 fn best_time<E>(text: Sequence<()>, work: fn(edit Sequence<()>) fails E) -> Duration fails E {
   var best = 1h
-  for _ in 0..3 {
+  for _ in 0..5 {
     var fresh = copy text
     best = min(best, time_of(() => work(edit fresh)))
   }
