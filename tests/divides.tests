@@ -1,5 +1,5 @@
 import tiers { Rule, Sequence, Span }
-import ./helpers { brief, id_of, letters }
+import ./helpers { all_spans, brief, id_of, letters }
 
 fn sample(word_rule: Rule = :disjoint) -> Sequence<Char> {
   var text = letters("banana bread")
@@ -77,4 +77,49 @@ test "each of two overlapping parents is divided exactly" {
   _ = text.add("words", 4, 8, "na b")
   expect brief(text.spans("syllables")) == "0-2:ba 2-4: 4-6: 6-8:"
   expect text.add("syllables", 2, 6, "nana") fails :blocked(:parent, Span { label: "na b", .. })
+}
+
+test "a blank span blocks a join or a move as any span does, and keeps its id when it moves" {
+  var text = letters(".".repeat(20))
+  text.declare("words", :disjoint)
+  text.declare("syllables", :divides("words"))
+  _ = text.add("words", 0, 6, "banana")
+  (ba, na) = (text.add("syllables", 0, 2, "ba"), text.add("syllables", 4, 6, "na"))
+  before = copy text
+  blank = text.spans("syllables")[1]
+  expect brief([blank]) == "2-4:"
+  expect text.join(ba, na, "bana") fails :blocked(:overlap, named) and named == blank
+  expect text.move_boundary(2, 4) fails :blocked(:collapse, named) and named == blank
+  expect all_spans(text) == all_spans(before)
+
+  text.move_boundary(2, 3)
+  expect brief(text.spans("syllables")) == "0-3:ba 3-4: 4-6:na"
+  expect text.spans("syllables").map(it => it.id) == [ba, blank.id, na]
+}
+
+// Returns two turns that overlap, and the three beats that divide them, of which one is "clap".
+fn clapping(clap_start: Int, clap_end: Int) -> Sequence<Char> {
+  var text = letters(".".repeat(20))
+  text.declare("turns", :overlapping)
+  text.declare("beats", :divides("turns"))
+  _ = text.add("turns", 0, 5, "Ann")
+  _ = text.add("turns", 3, 8, "Bo")
+  text.relabel(text.spans_in("beats", clap_start, clap_end)[0].id, "clap")
+  text
+}
+
+test "a labeled child doesn't block a removal if it has another parent" {
+  var text = clapping(3, 5)
+  text.remove(id_of(text, "turns", "Ann"))
+  expect brief(all_spans(text)) == "3-8:Bo 3-5:clap 5-8:"
+}
+
+test "the blank spans that a removal leaves to another parent aren't merged" {
+  var text = clapping(0, 3)
+  ann = id_of(text, "turns", "Ann")
+  expect text.remove(ann) fails :blocked(:child, Span { label: "clap", .. })
+  expect all_spans(text) == all_spans(clapping(0, 3))
+
+  text.remove_with_children(ann)
+  expect brief(all_spans(text)) == "3-8:Bo 3-5: 5-8:"
 }

@@ -1,5 +1,5 @@
-import tiers { Edge, SpanId }
-import ./helpers { banana_bread, id_of, message_of }
+import tiers { Edge, Span, SpanId }
+import ./helpers { all_spans, banana_bread, id_of, letters, message_of }
 
 test "each obstacle's message names the span, and says why it's in the way" {
   var text = banana_bread()
@@ -59,4 +59,32 @@ test "a call returns or is refused, whatever numbers it's given" {
   } catch _ {
     expect text.spans(tier) == banana_bread().spans(tier)
   }
+}
+
+test "of several words in the way, the earliest is named, whatever its age or length" {
+  var text = letters(".".repeat(60))
+  text.declare("turns", :disjoint)
+  text.declare("words", :within("turns"))
+  ann = text.add("turns", 0, 50, "Ann")
+  for (start, end, label) in [(40, 42, "late"), (30, 32, "middle"), (2, 22, "long")] {
+    _ = text.add("words", start, end, label)
+  }
+
+  before = copy text
+  expect text.remove(ann) fails :blocked(:child, Span { label: "long", .. })
+  expect text.add("words", 10, 45, "x") fails :blocked(:overlap, Span { label: "long", .. })
+  expect text.move_edge(ann, :end, 25) fails :blocked(:child, Span { label: "middle", .. })
+  expect text.move_boundary(50, 25) fails :blocked(:child, Span { label: "middle", .. })
+  expect all_spans(text) == all_spans(before)
+}
+
+test "of two bad arguments, the first is named" {
+  var text = letters(".".repeat(20))
+  text.declare("words", :disjoint)
+  expect text.add("tones", 5, 3, "x") fails :unknown_tier("tones")
+  expect text.declare("words", :within("tones")) fails :tier_exists("words")
+  expect text.join(SpanId(98), SpanId(99), "x") fails :unknown_span(id) and id == SpanId(98)
+  expect text.inside("tones", SpanId(99)) fails :unknown_tier("tones")
+  expect text.move_boundary(-1, 21) fails :bad_position(-1)
+  expect text.tiers() == [("words", :disjoint)] and all_spans(text).is_empty()
 }

@@ -1,5 +1,5 @@
 import json { Json }
-import tiers { Span }
+import tiers { Rule, Span }
 import ./helpers { letters }
 
 data Marks is Json { spans: List<Span> }
@@ -24,4 +24,21 @@ test "a caller's JSON record can hold spans" {
   spans = json.decode<Marks>(written).spans
   expect spans == text.spans("words")
   expect "{spans[1]}" == `words "bread" at 7..12`
+}
+
+data Declared is Json { tiers: List<(Text, Rule)> }
+
+test "a caller's JSON record can hold the tiers, with every kind of rule" {
+  var text = letters("")
+  text.declare("notes", :overlapping)
+  text.declare("turns", :disjoint)
+  text.declare("words", :within("turns"))
+  text.declare("tones", :overlapping_within("words"))
+  text.declare("syllables", :divides("words"))
+
+  written = json.encode(Declared { tiers: text.tiers() })
+  expect written
+    == `{"tiers":[["notes","overlapping"],["turns","disjoint"],["words",{"within":"turns"}],`
+      + `["tones",{"overlapping_within":"words"}],["syllables",{"divides":"words"}]]}`
+  expect json.decode<Declared>(written).tiers == text.tiers()
 }

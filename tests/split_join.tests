@@ -64,3 +64,20 @@ test "a join takes two spans of one tier" {
   expect text.join(word, word, "x") fails :bad_join(_, _)
   expect text.join(word, id_of(text, "notes", "loud"), "x") fails :bad_join(_, _)
 }
+
+test "a join over another parent only adds a blank span where there was none" {
+  var text = letters(".".repeat(20))
+  text.declare("turns", :overlapping)
+  text.declare("beats", :divides("turns"))
+  ann = text.add("turns", 0, 3, "Ann")
+  bo = text.add("turns", 2, 5, "Bo")
+  cy = text.add("turns", 6, 9, "Cy")
+  beats = text.spans("beats")
+  expect brief(beats) == "0-2: 2-3: 3-5: 6-9:"
+
+  text.join(ann, cy, "both")
+  expect brief(text.spans("turns")) == "0-9:both 2-5:Bo"
+  expect text.spans("turns").map(it => it.id) == [ann, bo]
+  expect brief(text.spans("beats")) == "0-2: 2-3: 3-5: 5-6: 6-9:"
+  expect text.spans("beats").filter(it => it.start != 5) == beats
+}

@@ -180,3 +180,16 @@ test "an insertion has to be within the sequence, even one of no tokens" {
   expect text.insert_tokens(-1, tokens) fails :bad_position(-1)
   expect picture(text) == picture(transcript())
 }
+
+test "a copy has the same ids, and its edits leave the original alone" {
+  var original = Sequence<Text>.new(["I", "like", "NY"])
+  original.declare("places", :disjoint)
+  city = original.add("places", 2, 3, "city")
+  var edited = copy original
+  edited.replace_tokens(2, 3, ["New", "York"])
+
+  expect edited.get(city) == Span { id: city, tier: "places", start: 2, end: 4, label: "city" }
+  expect edited.tokens_of(city) == ["New", "York"]
+  expect original.get(city) == Span { id: city, tier: "places", start: 2, end: 3, label: "city" }
+  expect original.tokens_of(city) == ["NY"]
+}
