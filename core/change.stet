@@ -2,7 +2,8 @@
 // the rules can be checked on the outcome while nothing has changed yet.
 
 import ./meaning { is_covered, is_vacant }
-import ./span_set { Extent, Labeled, SpanId, SpanSet, Stretch }
+import ./span_set { Extent, Labeled, SpanId, SpanSet }
+import ./stretch { Stretch }
 
 pub type Change {
   // The spans that are new, and the new versions of those that change.
@@ -151,36 +152,30 @@ pub fn Change.former_on(self, before: SpanSet, tier: Size) -> List<Extent> {
 }
 
 // Returns the stretches from `start` up to `end` that the tier doesn't cover after the change.
-pub fn Change.gaps(
-  self,
-  before: SpanSet,
-  tier: Size,
-  start: Size,
-  end: Size,
-) -> List<(Size, Size)> {
-  claim every gap in result { start <= gap.0 < gap.1 <= end }
+pub fn Change.gaps(self, before: SpanSet, tier: Size, start: Size, end: Size) -> List<Stretch> {
+  claim every gap in result { start <= gap.start < gap.end <= end }
   claim every gap in result {
     every it: Extent {
-      if @has(before, it) and it.tier == tier { not it.overlaps(gap.0, gap.1) }
+      if @has(before, it) and it.tier == tier { not it.overlaps(gap.start, gap.end) }
     }
   }
 
   claim every token in start..end {
-    is_covered(it => @has(before, it), tier, token) or any gap in result { gap.0 <= token < gap.1 }
+    is_covered(it => @has(before, it), tier, token) or any gap in result { gap.has(token) }
   }
 
   // Each gap is as long as it can be, and is only given once.
   claim every j in 0..result.size {
-    every i in 0..j { result[i].1 <= result[j].0 }
+    every i in 0..j { result[i].end <= result[j].start }
   }
 
   claim every part: Extent {
     if is_vacant(it => @has(before, it), tier, start, end, part) {
-      any gap in result { gap.0 <= part.start and part.end <= gap.1 }
+      any gap in result { gap.start <= part.start and part.end <= gap.end }
     }
   }
 
-  var gaps = List<(Size, Size)>(), covered_to = start
+  var gaps = List<Stretch>(), covered_to = start
   if start >= end { return gaps }
   extents = @overlapping(before, tier, start, end).sorted_by(it => it.start)
 
@@ -188,22 +183,22 @@ pub fn Change.gaps(
     invariant start <= covered_to and every it in extents[..at] { it.end <= covered_to }
 
     invariant every token in start..covered_to {
-      is_covered(it => @has(before, it), tier, token) or any gap in gaps { gap.0 <= token < gap.1 }
+      is_covered(it => @has(before, it), tier, token) or any gap in gaps { gap.has(token) }
     }
 
-    invariant every gap in gaps { gap.1 <= covered_to }
+    invariant every gap in gaps { gap.end <= covered_to }
 
     invariant every part: Extent {
       if is_vacant(it => @has(before, it), tier, start, end, part) and part.start < covered_to {
-        any gap in gaps { gap.0 <= part.start and part.end <= gap.1 }
+        any gap in gaps { gap.start <= part.start and part.end <= gap.end }
       }
     }
 
-    if covered_to < extent.start { gaps.push((covered_to, extent.start)) }
+    if covered_to < extent.start { gaps.push(Stretch { start: covered_to, end: extent.start }) }
     covered_to = max(covered_to, extent.end)
   }
 
-  if covered_to < end { gaps.push((covered_to, end)) }
+  if covered_to < end { gaps.push(Stretch { start: covered_to, end }) }
   gaps
 }
 

@@ -543,17 +543,18 @@ fn fill_gaps(layout: Layout, tier: Size, start: Size, end: Size, edit change: Ch
   }
 
   gaps = change.gaps(layout.spans, tier, start, end)
-  for at, (gap_start, gap_end) in gaps {
+  for at, gap in gaps {
     invariant change.next_id == earlier.next_id + at
     invariant every id: SpanId {
       if earlier.next_id <= Int(id) < change.next_id {
-        gap = gaps[Int(id) - earlier.next_id]
-        change.touched.has(id) and is_span(change.written.by_id.get(id), tier, gap.0, gap.1, "")
+        filled = gaps[Int(id) - earlier.next_id]
+        change.touched.has(id)
+          and is_span(change.written.by_id.get(id), tier, filled.start, filled.end, "")
       } else {
         agree_on(earlier, change, id)
       }
     }
 
-    _ = change.create(tier, gap_start, gap_end, "")
+    _ = change.create(tier, gap.start, gap.end, "")
   }
 }

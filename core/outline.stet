@@ -2,7 +2,8 @@
 // whether any of them contains a span or overlaps a stretch.
 
 import ./meaning { is_inside }
-import ./span_set { Extent, Stretch }
+import ./span_set { Extent }
+import ./stretch { Stretch }
 
 pub type Outline { pub readonly spans: List<Extent> }
   claim is_rising(@spans)
@@ -40,9 +41,9 @@ pub fn Outline.contains(self, part: Extent) -> Bool {
 }
 
 pub fn Outline.overlaps(self, stretch: Stretch) -> Bool {
-  claim result == @spans.any(it => it.overlaps(stretch.0, stretch.1))
+  claim result == @spans.any(it => it.overlaps(stretch.start, stretch.end))
 
-  @first_reaching(stretch.0 + 1) is some(span) and span.start < stretch.1
+  @first_reaching(stretch.start + 1) is some(span) and span.start < stretch.end
 }
 
 // Trims from a span what it shares with the spans that cover its first token and its last. Any part
@@ -51,17 +52,17 @@ pub fn Outline.overlaps(self, stretch: Stretch) -> Bool {
 pub fn Outline.unshared_stretch(self, span: Extent) -> Stretch {
   claim every part: Extent {
     if is_inside(part, span) {
-      part.overlaps(result.0, result.1) or @spans.any(it => is_inside(part, it))
+      part.overlaps(result.start, result.end) or @spans.any(it => is_inside(part, it))
     }
   }
 
   claim every token in span.start..span.end {
-    result.0 <= token < result.1 or @spans.any(it => it.start <= token < it.end)
+    result.has(token) or @spans.any(it => it.start <= token < it.end)
   }
 
   start = max(span.start, @last_starting_by(span.start)?.end else span.start)
   end = min(span.end, @first_reaching(span.end)?.start else span.end)
-  (start, end)
+  Stretch { start, end }
 }
 
 // Of the spans that end at or after a position, returns the one that starts first.

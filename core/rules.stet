@@ -10,7 +10,8 @@ import ./meaning {
   is_inside, is_misaligned, is_orphan, lies_within, obeys, obeys_all,
 }
 import ./outline { Outline }
-import ./span_set { Extent, SpanSet, Stretch, last_position }
+import ./span_set { Extent, SpanSet, last_position }
+import ./stretch { Stretch }
 import ./tier { Tier }
 
 // A broken rule, with the spans as they would be after the change.
@@ -192,7 +193,7 @@ fn find_orphan(tier: Size, parent_tier: Size, before: SpanSet, change: Change) -
 
   // The one that's named is the earliest in the first stretch that has any.
   outline = Outline(orphans)
-  (start, end) =
+  Stretch { start, end } =
     try lost_stretches(parent_tier, before, change).first_where(it => outline.overlaps(it))
   :orphan(try orphans.filter(it => it.start < end and start < it.end).min_by(it => it.start))
 }
@@ -303,27 +304,27 @@ fn find_gap(tier: Size, parent_tier: Size, before: SpanSet, change: Change) -> V
   claim if result is some(found) { found.is_gap(tier, parent_tier, before, change) }
 
   // Parents that move together gain much the same tokens, so what's just been checked is skipped.
-  var checked: Stretch = (0, 0)
+  var checked = Stretch { start: 0, end: 0 }
   gained = gained_stretches(parent_tier, before, change)
-  for at, (start, end) in gained {
+  for at, Stretch { start, end } in gained {
     invariant has_no_gap(tier, parent_tier, before, change, checked)
     invariant every it in gained[..at] { has_no_gap(tier, parent_tier, before, change, it) }
 
     if start >= end { continue }
-    if end < checked.0 or checked.1 < start { checked = (start, start) }
-    found = find_gap_in(tier, parent_tier, before, change, start, checked.0)
-      else find_gap_in(tier, parent_tier, before, change, checked.1, end)
+    if end < checked.start or checked.end < start { checked = Stretch { start, end: start } }
+    found = find_gap_in(tier, parent_tier, before, change, start, checked.start)
+      else find_gap_in(tier, parent_tier, before, change, checked.end, end)
     if found is not none { return found }
-    checked = (min(checked.0, start), max(checked.1, end))
+    checked = Stretch { start: min(checked.start, start), end: max(checked.end, end) }
   }
 
   // Most of what's lost goes along with its parent, and needs no search of its own.
-  lost = lost_stretches(tier, before, change).filter(it => it.0 < it.1)
+  lost = lost_stretches(tier, before, change).filter(it => it.has_tokens())
   parents = Outline(change.near(before, parent_tier, lost))
-  for at, (start, end) in lost {
+  for at, Stretch { start, end } in lost {
     invariant every it in lost[..at] { has_no_gap(tier, parent_tier, before, change, it) }
 
-    if not parents.overlaps((start, end)) { continue }
+    if not parents.overlaps(Stretch { start, end }) { continue }
     if find_gap_in(tier, parent_tier, before, change, start, end) is some(found) { return found }
   }
 
@@ -339,13 +340,16 @@ fn find_gap_in(
   start: Size,
   end: Size,
 ) -> Violation? {
-  claim if result is none { has_no_gap(tier, parent_tier, before, change, (start, end)) }
+  claim if result is none {
+    has_no_gap(tier, parent_tier, before, change, Stretch { start, end })
+  }
+
   claim if result is not none { not covers(it => change.has(before, it), tier, parent_tier) }
   claim if result is some(found) { found.is_gap(tier, parent_tier, before, change) }
 
-  for (gap_start, gap_end) in change.gaps(before, tier, start, end) {
-    if change.overlapping(before, parent_tier, gap_start, gap_end).first() is some(parent) {
-      return :gap(parent, max(gap_start, parent.start))
+  for gap in change.gaps(before, tier, start, end) {
+    if change.overlapping(before, parent_tier, gap.start, gap.end).first() is some(parent) {
+      return :gap(parent, max(gap.start, parent.start))
     }
   }
 
@@ -359,7 +363,7 @@ spec fn has_no_gap(
   change: Change,
   stretch: Stretch,
 ) -> Bool {
-  every token in stretch.0..stretch.1 {
+  every token in stretch.start..stretch.end {
     if is_covered(it => change.has(before, it), parent_tier, token) {
       is_covered(it => change.has(before, it), tier, token)
     }
@@ -370,7 +374,7 @@ spec fn has_no_gap(
 fn gained_stretches(tier: Size, before: SpanSet, change: Change) -> List<Stretch> {
   claim every token: Size {
     if is_covered(it => change.has(before, it), tier, token) {
-      is_covered(it => before.has(it), tier, token) or result.any(it => it.0 <= token < it.1)
+      is_covered(it => before.has(it), tier, token) or result.any(it => it.has(token))
     }
   }
 
@@ -389,8 +393,7 @@ fn lost_stretches(tier: Size, before: SpanSet, change: Change) -> List<Stretch> 
 
   claim every token: Size {
     if is_covered(it => before.has(it), tier, token) {
-      is_covered(it => change.has(before, it), tier, token)
-        or result.any(it => it.0 <= token < it.1)
+      is_covered(it => change.has(before, it), tier, token) or result.any(it => it.has(token))
     }
   }
 
@@ -399,8 +402,8 @@ fn lost_stretches(tier: Size, before: SpanSet, change: Change) -> List<Stretch> 
   former.map(it => around.unshared_stretch(it))
 }
 
-fn first_token(span: Extent) -> Stretch { (span.start, span.start + 1) }
+fn first_token(span: Extent) -> Stretch { Stretch { start: span.start, end: span.start + 1 } }
 
-fn outer_tokens(spans: [Extent]) -> List<Stretch> {
-  spans.map(first_token) + spans.map(it => (it.end - 1, it.end))
-}
+fn last_token(span: Extent) -> Stretch { Stretch { start: span.end - 1, end: span.end } }
+
+fn outer_tokens(spans: [Extent]) -> List<Stretch> { spans.map(first_token) + spans.map(last_token) }

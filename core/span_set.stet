@@ -1,6 +1,7 @@
 // A set of labeled spans that can be searched by id or by position. It knows nothing of the rules.
 
 import sorted { Iter, SortedMap }
+import ./stretch { Stretch, merge_close }
 
 pub const last_position: Size = 1 << 56
 
@@ -13,10 +14,6 @@ pub data Extent { id: SpanId, tier: Size, start: Size, end: Size } where start <
 
 // Where a span that has no id yet is going to be.
 pub data Place { tier: Size, start: Size, end: Size } where start < end
-
-// A start and an end, which may be in either order. `Extent.overlaps` says what a search of it
-// finds.
-pub type Stretch = (Size, Size)
 
 // One of a span's two edges.
 pub type Edge = start | end
@@ -35,7 +32,7 @@ pub fn Extent.contains(self, other: Extent) -> Bool { @start <= other.start and 
 pub spec fn Extent.overlaps(self, start: Int, end: Int) -> Bool { @start < end and start < @end }
 
 pub spec fn Extent.overlaps_any(self, stretches: [Stretch]) -> Bool {
-  any stretch in stretches { @overlaps(stretch.0, stretch.1) }
+  any stretch in stretches { @overlaps(stretch.start, stretch.end) }
 }
 
 pub spec fn has_no_repeats(extents: [Extent]) -> Bool { extents.all_distinct(it => it.id) }
@@ -174,7 +171,7 @@ pub fn SpanSet.near(self, tier: Size, stretches: [Stretch]) -> List<Extent> {
     if @has(it) and it.tier == tier and it.overlaps_any(stretches) { result.has(it) }
   }
 
-  if stretches is [only] { return @overlapping(tier, only.0, only.1) }
+  if stretches is [only] { return @overlapping(tier, only.start, only.end) }
   var found = List<Extent>()
   for at, band in @bands {
     invariant every it: Extent {
@@ -200,36 +197,17 @@ fn SpanSet.near_in(self, band: Band, stretches: [Stretch]) -> List<Extent> {
 
   var found = List<Extent>()
   searches = merge_close(stretches, band.reach)
-  for at, (start, end) in searches {
+  for at, search in searches {
     invariant every it: Extent {
       if @has(it) and band_of(it) == band and it.overlaps_any(searches[..at]) { found.has(it) }
     }
 
     var more = List<Extent>()
-    @add_overlapping(band, start, end, edit more)
+    @add_overlapping(band, search.start, search.end, edit more)
     found.append(more)
   }
 
   found
-}
-
-// Puts stretches in order, and makes one of any that are less than `distance` apart.
-fn merge_close(stretches: [Stretch], distance: Size) -> List<Stretch> {
-  claim every it in stretches { result.any(wide => wide.0 <= it.0 and it.1 <= wide.1) }
-
-  in_order = stretches.sorted_by(it => it.0)
-  var merged = List<Stretch>()
-  for at, (start, end) in in_order {
-    invariant every it in in_order[..at] { merged.any(wide => wide.0 <= it.0 and it.1 <= wide.1) }
-
-    if merged.last() is some((first, last)) and start - last < distance {
-      merged[merged.size - 1] = (min(first, start), max(last, end))
-    } else {
-      merged.push((start, end))
-    }
-  }
-
-  merged
 }
 
 fn SpanSet.add_overlapping(self, band: Band, start: Size, end: Size, edit found: List<Extent>) {

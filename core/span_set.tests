@@ -40,7 +40,7 @@ test "a search of several stretches finds each span once, in the order that a se
     spans.put(Extent { id: SpanId(id), tier: 0, start, end }, "")
   }
 
-  found = spans.near(0, stretches.map(it => (Size(it.0), Size(it.1))))
+  found = spans.near(0, stretches.map(it => Stretch { start: it.0, end: it.1 }))
   expect Set.of(found).size == found.size
   for (start, end) in stretches {
     expect found.filter(it => it.start < end and start < it.end) == spans.overlapping(0, start, end)

@@ -1,0 +1,40 @@
+// The parts of the sequence that a search looks at.
+
+// The tokens from `start` up to but not including `end`. A search of it finds the spans that start
+// before `end` and end after `start`.
+//
+// That's still of use when it has no tokens. If it ends where it starts, the search finds the spans
+// that straddle that position. If it runs backwards, it finds those that straddle both positions.
+pub data Stretch { start: Size, end: Size }
+
+pub fn Stretch.has_tokens(self) -> Bool { @start < @end }
+
+pub spec fn Stretch.has(self, token: Int) -> Bool { @start <= token < @end }
+
+// Returns the stretch from the earlier start to the later end.
+fn Stretch.merged_with(self, other: Stretch) -> Stretch {
+  Stretch { start: min(@start, other.start), end: max(@end, other.end) }
+}
+
+// Puts stretches in order, and makes one of any that are less than `distance` apart.
+pub fn merge_close(stretches: [Stretch], distance: Size) -> List<Stretch> {
+  claim every it in stretches {
+    result.any(wide => wide.start <= it.start and it.end <= wide.end)
+  }
+
+  in_order = stretches.sorted_by(it => it.start)
+  var merged = List<Stretch>()
+  for at, stretch in in_order {
+    invariant every it in in_order[..at] {
+      merged.any(wide => wide.start <= it.start and it.end <= wide.end)
+    }
+
+    if merged.last() is some(last) and stretch.start - last.end < distance {
+      merged[merged.size - 1] = last.merged_with(stretch)
+    } else {
+      merged.push(stretch)
+    }
+  }
+
+  merged
+}
