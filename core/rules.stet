@@ -11,7 +11,7 @@ import ./meaning {
 }
 import ./outline { Outline }
 import ./span_set { Extent, SpanSet, last_position }
-import ./stretch { Stretch }
+import ./stretch { Stretch, without_repeats }
 import ./tier { Tier }
 
 // A broken rule, with the spans as they would be after the change.
@@ -129,7 +129,8 @@ pub fn find_on_new_tier(index: Size, tier: Tier, before: SpanSet, change: Change
 
   // The parents that are already there haven't been held to this rule, so they're all looked at.
   if tier.rule.is_dividing() and tier.parent is some(parent) {
-    if find_gap_in(index, parent, before, change, 0, last_position) is some(found) { return found }
+    everything = Stretch { start: 0, end: last_position }
+    if find_gap_in(index, parent, before, change, [everything]) is some(found) { return found }
   }
 
   find_on_tier(index, tier, before, change)
@@ -303,53 +304,38 @@ fn find_gap(tier: Size, parent_tier: Size, before: SpanSet, change: Change) -> V
   claim if result is not none { not covers(it => change.has(before, it), tier, parent_tier) }
   claim if result is some(found) { found.is_gap(tier, parent_tier, before, change) }
 
-  // Parents that move together gain much the same tokens, so what's just been checked is skipped.
-  var checked = Stretch { start: 0, end: 0 }
-  gained = gained_stretches(parent_tier, before, change)
-  for at, Stretch { start, end } in gained {
-    invariant has_no_gap(tier, parent_tier, before, change, checked)
-    invariant every it in gained[..at] { has_no_gap(tier, parent_tier, before, change, it) }
-
-    if start >= end { continue }
-    if end < checked.start or checked.end < start { checked = Stretch { start, end: start } }
-    found = find_gap_in(tier, parent_tier, before, change, start, checked.start)
-      else find_gap_in(tier, parent_tier, before, change, checked.end, end)
-    if found is not none { return found }
-    checked = Stretch { start: min(checked.start, start), end: max(checked.end, end) }
-  }
+  // Parents that move together gain much the same tokens, which need only be searched once.
+  gained = without_repeats(gained_stretches(parent_tier, before, change))
+  if find_gap_in(tier, parent_tier, before, change, gained) is some(found) { return found }
 
   // Most of what's lost goes along with its parent, and needs no search of its own.
-  lost = lost_stretches(tier, before, change).filter(it => it.has_tokens())
-  parents = Outline(change.near(before, parent_tier, lost))
-  for at, Stretch { start, end } in lost {
-    invariant every it in lost[..at] { has_no_gap(tier, parent_tier, before, change, it) }
-
-    if not parents.overlaps(Stretch { start, end }) { continue }
-    if find_gap_in(tier, parent_tier, before, change, start, end) is some(found) { return found }
-  }
-
-  none
+  lost = under_parents(lost_stretches(tier, before, change), parent_tier, before, change)
+  find_gap_in(tier, parent_tier, before, change, lost)
 }
 
-// Looks from `start` up to `end` for a token that the parent tier covers and the tier doesn't.
+// Looks through the stretches for a token that the parent tier covers and the tier doesn't.
 fn find_gap_in(
   tier: Size,
   parent_tier: Size,
   before: SpanSet,
   change: Change,
-  start: Size,
-  end: Size,
+  stretches: [Stretch],
 ) -> Violation? {
+  proved require every it in stretches { it.has_tokens() }
   claim if result is none {
-    has_no_gap(tier, parent_tier, before, change, Stretch { start, end })
+    every it in stretches { has_no_gap(tier, parent_tier, before, change, it) }
   }
 
   claim if result is not none { not covers(it => change.has(before, it), tier, parent_tier) }
   claim if result is some(found) { found.is_gap(tier, parent_tier, before, change) }
 
-  for gap in change.gaps(before, tier, start, end) {
-    if change.overlapping(before, parent_tier, gap.start, gap.end).first() is some(parent) {
-      return :gap(parent, max(gap.start, parent.start))
+  for at, stretch in stretches {
+    invariant every it in stretches[..at] { has_no_gap(tier, parent_tier, before, change, it) }
+
+    for gap in change.gaps(before, tier, stretch.start, stretch.end) {
+      if change.overlapping(before, parent_tier, gap.start, gap.end).first() is some(parent) {
+        return :gap(parent, max(gap.start, parent.start))
+      }
     }
   }
 
@@ -368,6 +354,27 @@ spec fn has_no_gap(
       is_covered(it => change.has(before, it), tier, token)
     }
   }
+}
+
+// Returns the stretches that have a token of the parent tier after the change. A gap is a token
+// that's left uncovered, so a stretch with no tokens can't hold one, even inside a parent.
+fn under_parents(
+  take stretches: List<Stretch>,
+  parent_tier: Size,
+  before: SpanSet,
+  change: Change,
+) -> List<Stretch> {
+  claim every it in result { it.has_tokens() }
+  claim every stretch in old stretches {
+    result.has(stretch) or every token in stretch.start..stretch.end {
+      not is_covered(it => change.has(before, it), parent_tier, token)
+    }
+  }
+
+  stretches.retain(it => it.has_tokens())
+  parents = Outline(change.near(before, parent_tier, stretches))
+  stretches.retain(it => parents.overlaps(it))
+  stretches
 }
 
 // Returns the stretch of each of the tier's written spans that it may not have covered before.

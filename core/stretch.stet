@@ -38,3 +38,37 @@ pub fn merge_close(stretches: [Stretch], distance: Size) -> List<Stretch> {
 
   merged
 }
+
+// Returns stretches with the same tokens, in the same order. Where several in a row overlap or
+// touch, each is cut down to what it adds to those before it. All that are returned have tokens.
+pub fn without_repeats(stretches: [Stretch]) -> List<Stretch> {
+  claim every it in result { it.has_tokens() }
+  claim every token: Size {
+    result.any(it => it.has(token)) == stretches.any(it => it.has(token))
+  }
+
+  // `run` is all that the latest row of overlapping stretches has covered.
+  var parts = List<Stretch>(), run = Stretch { start: 0, end: 0 }
+  for at, stretch in stretches {
+    invariant every it in parts { it.has_tokens() }
+    invariant every token: Size {
+      parts.any(it => it.has(token)) == stretches[..at].any(it => it.has(token))
+    }
+
+    invariant every token: Size {
+      if run.has(token) { parts.any(it => it.has(token)) }
+    }
+
+    if not stretch.has_tokens() { continue }
+    if stretch.end < run.start or run.end < stretch.start {
+      parts.push(stretch)
+      run = stretch
+    } else {
+      if stretch.start < run.start { parts.push(Stretch { start: stretch.start, end: run.start }) }
+      if run.end < stretch.end { parts.push(Stretch { start: run.end, end: stretch.end }) }
+      run = run.merged_with(stretch)
+    }
+  }
+
+  parts
+}
