@@ -189,14 +189,25 @@ fn find_orphan(tier: Size, parent_tier: Size, before: SpanSet, change: Change) -
     return :orphan(child)
   }
 
-  orphans = left_without_parent(tier, parent_tier, before, change)
-  if orphans.is_empty() { return none }
+  lost = lost_stretches(parent_tier, before, change)
+  if lost.is_empty() { return none }
+  orphans = orphans_near(lost, tier, parent_tier, before, change)
+  orphan_to_name(orphans, lost).map(child => :orphan(child))
+}
 
-  // The one that's named is the earliest in the first stretch that has any.
+// Picks as `find_overlap` does: it takes the changed spans in the order that the edit came to them,
+// and names the earliest span in the way of the first that has any. Here the orphans were all found
+// at once, so it goes by the stretch that each of those parents lost.
+fn orphan_to_name(take orphans: List<Extent>, lost: [Stretch]) -> Extent? {
+  claim if result is some(child) { (old orphans).has(child) } else { (old orphans).is_empty() }
+
+  if orphans.size <= 1 { return orphans.first() }
   outline = Outline(orphans)
-  Stretch { start, end } =
-    try lost_stretches(parent_tier, before, change).first_where(it => outline.overlaps(it))
-  :orphan(try orphans.filter(it => it.start < end and start < it.end).min_by(it => it.start))
+  if lost.first_where(it => outline.overlaps(it)) is some(first) {
+    orphans.retain(it => it.start < first.end and first.start < it.end)
+  }
+
+  orphans.min_by(it => it.start)
 }
 
 // Returns the tier's spans that the change leaves with no parent, by what it does to the parents.
@@ -220,8 +231,20 @@ pub fn left_without_parent(
     }
   }
 
-  children = change.near(before, tier, lost_stretches(parent_tier, before, change))
-  without_parent(children, parent_tier, before, change)
+  orphans_near(lost_stretches(parent_tier, before, change), tier, parent_tier, before, change)
+}
+
+// Returns the tier's spans around the stretches that have no parent after the change. A stretch
+// with no tokens is searched too. Where two parents that touch or overlap take the place of one, no
+// token is lost, but a child that reaches across from one to the other is inside neither.
+fn orphans_near(
+  lost: [Stretch],
+  tier: Size,
+  parent_tier: Size,
+  before: SpanSet,
+  change: Change,
+) -> List<Extent> {
+  without_parent(change.near(before, tier, lost), parent_tier, before, change)
 }
 
 // Returns the children that no span of the parent tier contains after the change.
@@ -391,6 +414,7 @@ fn gained_stretches(tier: Size, before: SpanSet, change: Change) -> List<Stretch
 }
 
 // Returns the stretch of each of the tier's former spans that it may no longer hold in one piece.
+// It has no tokens if the spans that are now at its two ends touch or overlap.
 fn lost_stretches(tier: Size, before: SpanSet, change: Change) -> List<Stretch> {
   claim every part: Extent {
     if is_held(it => before.has(it), tier, part) {

@@ -63,3 +63,13 @@ test "a parent is declared before its child, so no tier is its own ancestor" {
   expect text.declare("loop", :within("loop")) fails :unknown_tier("loop")
   expect text.tiers().size == 3
 }
+
+test "a child needs one parent that holds all of it, and not two that cover it between them" {
+  var text = sample(:overlapping)
+  _ = text.add("turns", 0, each(5, 6), "Cy")
+  _ = text.add("turns", 5, 8, "Di")
+  ann = id_of(text, "turns", "Ann")
+  expect text.remove(ann) fails :blocked(:child, Span { label: "hello", .. })
+  text.remove_with_children(ann)
+  expect text.spans("words").is_empty()
+}
