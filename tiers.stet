@@ -155,7 +155,7 @@ pub fn Sequence.remove(edit self, id: SpanId) fails Refusal {
   }
 
   var change = @layout.new_change()
-  edits.remove(@layout, @find_span(id).extent, :fillers, edit change)
+  edits.remove(@layout, @find_span(id).extent, with_children: false, edit change)
   commit(edit @layout, change)
 }
 
@@ -172,7 +172,7 @@ pub fn Sequence.remove_with_children(edit self, id: SpanId) fails Refusal {
   }
 
   var change = @layout.new_change()
-  edits.remove(@layout, @find_span(id).extent, :all, edit change)
+  edits.remove(@layout, @find_span(id).extent, with_children: true, edit change)
   commit(edit @layout, change)
 }
 

@@ -1,14 +1,11 @@
 // Plans the edits that reach several tiers. A plan may break a rule, and is then refused by the
 // layout, so nothing here has to look out for spans that are in the way.
-//
-// A filler is a span with no label on a dividing tier. It stands in for children that haven't been
-// marked yet, so it comes and goes with its parent, and gives way to a span that's added.
 
 import ./change { Change, agree_on }
 import ./layout { Layout }
 import ./lemmas/adding {
-  add_is_judged, differ_only_on, filler_is_cut, fillers_are_cleared, gaps_are_filled, is_cleared,
-  is_cut_at, is_filled, makes_room, no_filler_straddles, nothing_is_cut, other_tiers_stay,
+  add_is_judged, differ_only_on, blank_is_cut, blanks_are_cleared, gaps_are_filled, is_cleared,
+  is_cut_at, is_filled, makes_room, no_blank_straddles, nothing_is_cut, other_tiers_stay,
 }
 import ./lemmas/joining { join_goes_on, join_is_judged, plans_join }
 import ./lemmas/moving { only_touches_boundary }
@@ -41,7 +38,7 @@ spec fn only_fills_new_tier(layout: Layout, change: Change) -> Bool {
   }
 }
 
-// Covers the parent tier with fillers, on a dividing tier that's about to be declared.
+// Covers the parent tier with blank spans, on a dividing tier that's about to be declared.
 pub fn fill_new_tier(layout: Layout, parent_tier: Size, edit change: Change) {
   proved require change.touched.is_empty() and change.next_id == layout.next_id
   claim only_fills_new_tier(layout, change)
@@ -74,8 +71,8 @@ pub fn add(layout: Layout, place: Place, label: Str, edit change: Change) -> Spa
   }
 
   if layout.tiers[place.tier].rule.is_dividing() {
-    cut_fillers(layout, place.tier, place, edit change)
-    clear_fillers(layout, place, edit change)
+    cut_blanks(layout, place.tier, place, edit change)
+    clear_blanks(layout, place, edit change)
   }
 
   below = dividers(layout.tiers, place.tier)
@@ -88,7 +85,7 @@ pub fn add(layout: Layout, place: Place, label: Str, edit change: Change) -> Spa
     }
 
     spec untouched = change
-    cut_fillers(layout, divider, place, edit change)
+    cut_blanks(layout, divider, place, edit change)
     spec cut = change
     fill_gaps(layout, divider, place.start, place.end, edit change)
     proof gaps_are_filled(layout, cut, change, divider, place)
@@ -101,18 +98,15 @@ pub fn add(layout: Layout, place: Place, label: Str, edit change: Change) -> Spa
   id
 }
 
-// Which of the spans that are left with no parent are removed along with it.
-pub type Orphans = all | fillers
-
-pub fn remove(layout: Layout, span: Extent, orphans: Orphans, edit change: Change) {
+pub fn remove(layout: Layout, span: Extent, with_children: Bool, edit change: Change) {
   proved require change.touched.is_empty() and layout.spans.has(span)
   claim every after: SpanSet {
-    if change.makes(layout.spans, after) { is_removed(layout, after, span, orphans == :all) }
+    if change.makes(layout.spans, after) { is_removed(layout, after, span, with_children) }
   }
 
   claim every refusal: Refusal {
     if is_refusal_of(layout, change, refusal) {
-      blocks_removal(layout, span, orphans == :all, refusal)
+      blocks_removal(layout, span, with_children, refusal)
     }
   }
 
@@ -128,14 +122,14 @@ pub fn remove(layout: Layout, span: Extent, orphans: Orphans, edit change: Chang
     invariant every id, it in layout.spans.by_id {
       if below[..at].any(done => done.0 == it.extent.tier) {
         change.touched.has(id)
-          == is_taken(layout, left => change.has(layout.spans, left), span, orphans == :all, it)
+          == is_taken(layout, left => change.has(layout.spans, left), span, with_children, it)
       }
     }
 
     spec earlier = change
     proof orphans_lost_a_parent(layout, change)
     prove parent < tier and span.tier < tier and every done in below[..at] { done.0 < tier }
-    remove_orphans(layout, tier, parent, orphans, edit change)
+    remove_orphans(layout, tier, parent, with_children, edit change)
     prove every it: Extent {
       if it.tier < tier {
         change.has(layout.spans, it) == earlier.has(layout.spans, it)
@@ -152,7 +146,7 @@ pub fn remove(layout: Layout, span: Extent, orphans: Orphans, edit change: Chang
     prove every id, it in layout.spans.by_id {
       if it.extent.tier == tier {
         change.touched.has(id)
-          == is_taken(layout, left => earlier.has(layout.spans, left), span, orphans == :all, it)
+          == is_taken(layout, left => earlier.has(layout.spans, left), span, with_children, it)
       }
     }
   }
@@ -165,11 +159,17 @@ pub fn remove(layout: Layout, span: Extent, orphans: Orphans, edit change: Chang
     }
   }
 
-  proof removal_is_judged(layout, change, span, orphans == :all)
+  proof removal_is_judged(layout, change, span, with_children)
 }
 
 // Removes the spans of a tier that may go, and no longer have a parent.
-fn remove_orphans(layout: Layout, tier: Size, parent: Size, orphans: Orphans, edit change: Change) {
+fn remove_orphans(
+  layout: Layout,
+  tier: Size,
+  parent: Size,
+  with_children: Bool,
+  edit change: Change,
+) {
   proved require change.written.by_id.is_empty() and is_parent_tier(layout.tiers, parent, tier)
   claim change.written.by_id.is_empty()
   claim every id: SpanId {
@@ -177,10 +177,12 @@ fn remove_orphans(layout: Layout, tier: Size, parent: Size, orphans: Orphans, ed
       == ((old change).touched.has(id)
         or (layout.spans.by_id.get(id) is some(it)
           and it.extent.tier == tier
-          and (orphans == :all or is_blank(layout.tiers, it))
+          and (with_children or is_blank(layout.tiers, it))
           and not is_held(left => (old change).has(layout.spans, left), parent, it.extent)))
   }
 
+  // Only a dividing tier has blank spans, so there may be nothing to look for.
+  if not with_children and not layout.tiers[tier].rule.is_dividing() { return }
   children = rules.left_without_parent(tier, parent, layout.spans, change)
   for at, child in children {
     invariant change.written.by_id.is_empty()
@@ -189,10 +191,12 @@ fn remove_orphans(layout: Layout, tier: Size, parent: Size, orphans: Orphans, ed
         == ((old change).touched.has(id)
           or (layout.spans.by_id.get(id) is some(it)
             and children[..at].has(it.extent)
-            and (orphans == :all or is_blank(layout.tiers, it))))
+            and (with_children or is_blank(layout.tiers, it))))
     }
 
-    if orphans == :all or is_filler(layout, child, change) { change.remove(child.id) }
+    if with_children or layout.tiers[tier].is_blank(layout.spans.by_id[child.id].label) {
+      change.remove(child.id)
+    }
   }
 }
 
@@ -474,12 +478,8 @@ fn longest(extents: [Extent]) -> Int {
   extents.map(it => it.end - it.start).max() else 0
 }
 
-fn is_filler(layout: Layout, extent: Extent, change: Change) -> Bool {
-  layout.tiers[extent.tier].rule.is_dividing() and change.label(layout.spans, extent.id).is_empty()
-}
-
-// Cuts a tier's fillers at both edges of a place.
-fn cut_fillers(layout: Layout, tier: Size, place: Place, edit change: Change) {
+// Cuts a tier's blank spans at both edges of a place.
+fn cut_blanks(layout: Layout, tier: Size, place: Place, edit change: Change) {
   proved require gives_way_to(layout.tiers, tier, place.tier) and makes_room(layout, change, place)
   proved require every it: Extent {
     if it.tier == tier { change.has(layout.spans, it) == layout.spans.has(it) }
@@ -497,16 +497,17 @@ fn cut_fillers(layout: Layout, tier: Size, place: Place, edit change: Change) {
     // A dividing tier doesn't overlap itself, so only one span can straddle the edge.
     spec earlier = change
     straddling = change.overlapping(layout.spans, tier, edge, edge).first()
-    if straddling is some(extent) and is_filler(layout, extent, change) {
+    if straddling is some(extent)
+        and layout.tiers[tier].is_blank(change.label(layout.spans, extent.id)) {
       second = change.cut(extent, "", edge)
-      proof filler_is_cut(layout, earlier, change, place, edges[..at], edge, extent, second)
+      proof blank_is_cut(layout, earlier, change, place, edges[..at], edge, extent, second)
     } else {
-      proof no_filler_straddles(layout, change, tier, place, edges[..at], edge, straddling)
+      proof no_blank_straddles(layout, change, tier, place, edges[..at], edge, straddling)
     }
   }
 }
 
-fn clear_fillers(layout: Layout, place: Place, edit change: Change) {
+fn clear_blanks(layout: Layout, place: Place, edit change: Change) {
   proved require is_dividing(layout.tiers, place.tier) and makes_room(layout, change, place)
   proved require is_cut_at(layout, change, place.tier, [place.start, place.end])
   claim makes_room(layout, change, place) and differ_only_on(layout, old change, change, place.tier)
@@ -524,10 +525,12 @@ fn clear_fillers(layout: Layout, place: Place, edit change: Change) {
       }
     }
 
-    if is_filler(layout, extent, change) { change.remove(extent.id) }
+    if layout.tiers[place.tier].is_blank(change.label(layout.spans, extent.id)) {
+      change.remove(extent.id)
+    }
   }
 
-  proof fillers_are_cleared(layout, old change, change, place)
+  proof blanks_are_cleared(layout, old change, change, place)
 }
 
 fn fill_gaps(layout: Layout, tier: Size, start: Size, end: Size, edit change: Change) {

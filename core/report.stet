@@ -190,7 +190,7 @@ pub fn describe_emptied(layout: Layout, splice: Splice) -> List<Span> {
     }
 
     spans = describe_all(layout, splice.emptied(layout.spans, index))
-    found.append(spans.filter(it => not (tier.rule.is_dividing() and it.label.is_empty())))
+    found.append(spans.filter(it => not tier.is_blank(it.label)))
   }
 
   found

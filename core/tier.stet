@@ -35,6 +35,11 @@ pub fn Rule.is_dividing(self) -> Bool { self is :divides(_) }
 pub data Tier { name: Text, rule: Rule, parent: Size? }
   where (parent is none) == (rule is :overlapping | :disjoint)
 
+// Whether a span of this tier is blank, given its label. A blank span stands in for children that
+// haven't been marked yet, so it comes and goes with its parent, and gives way to a span that's
+// added.
+pub fn Tier.is_blank(self, label: Str) -> Bool { @rule.is_dividing() and label.is_empty() }
+
 pub spec fn are_in_order(tiers: [Tier]) -> Bool {
   every index, tier in tiers {
     if tier.parent is some(parent) { parent < index }

@@ -27,7 +27,7 @@ fn Model.parent_of(self, tier: Str) -> Text? {
   }
 }
 
-fn Model.is_filler(self, span: Span) -> Bool {
+fn Model.is_blank(self, span: Span) -> Bool {
   span.label == "" and @rules[span.tier] is :divides(_)
 }
 
@@ -137,17 +137,17 @@ pub fn Model.add(edit self, span: Span, size: Int) {
 
   before = copy self
   for edge in [span.start, span.end] {
-    @cut(edge, it => affected.has(it.tier) and before.is_filler(it))
+    @cut(edge, it => affected.has(it.tier) and before.is_blank(it))
   }
 
-  @spans.retain(it => not (it.tier == span.tier and before.is_filler(it) and holds(span, it)))
+  @spans.retain(it => not (it.tier == span.tier and before.is_blank(it) and holds(span, it)))
   @spans.push(span)
   @fill(size)
 }
 
 pub fn Model.remove(edit self, id: SpanId, with_children: Bool) {
   @spans.retain(it => it.id != id)
-  while @spans.find_where(it => @is_orphan(it) and (with_children or @is_filler(it))) is some(i) {
+  while @spans.find_where(it => @is_orphan(it) and (with_children or @is_blank(it))) is some(i) {
     _ = @spans.remove(i)
   }
 }
@@ -215,7 +215,7 @@ pub fn Model.replace_tokens(edit self, start: Int, end: Int, count: Int) -> List
       end: replaced_edge(span.end, start, end, count),
     }
 
-    if moved.start < moved.end { kept.push(moved) } else if not @is_filler(span) { lost.push(span) }
+    if moved.start < moved.end { kept.push(moved) } else if not @is_blank(span) { lost.push(span) }
   }
 
   @spans = kept

@@ -123,7 +123,7 @@ proof fn labels_match(layout: Layout, change: Change, place: Place, tier: Size) 
   }
 }
 
-pub proof fn filler_is_cut(
+pub proof fn blank_is_cut(
   layout: Layout,
   earlier: Change,
   change: Change,
@@ -180,7 +180,7 @@ pub proof fn filler_is_cut(
   }
 }
 
-pub proof fn no_filler_straddles(
+pub proof fn no_blank_straddles(
   layout: Layout,
   change: Change,
   tier: Size,
@@ -207,7 +207,7 @@ pub proof fn no_filler_straddles(
   claim is_cut_at(layout, change, tier, edges + [edge])
 }
 
-pub proof fn fillers_are_cleared(layout: Layout, earlier: Change, change: Change, place: Place) {
+pub proof fn blanks_are_cleared(layout: Layout, earlier: Change, change: Change, place: Place) {
   require is_dividing(layout.tiers, place.tier) and makes_room(layout, earlier, place)
   require is_cut_at(layout, earlier, place.tier, [place.start, place.end])
     and change.next_id == earlier.next_id
@@ -399,7 +399,7 @@ spec fn is_piece(layout: Layout, span: Extent, added: Extent) -> Bool {
     and (span.tier != added.tier or are_apart(span, added))
 }
 
-spec fn is_new_filler(layout: Layout, span: Extent, added: Extent) -> Bool {
+spec fn is_blank_for_gap(layout: Layout, span: Extent, added: Extent) -> Bool {
   is_divider(layout.tiers, span.tier, added.tier)
     and is_vacant(it => layout.spans.has(it), span.tier, added.start, added.end, span)
 }
@@ -424,7 +424,7 @@ spec fn is_placed(layout: Layout, change: Change, place: Place, added: Extent) -
         if gives_way_to(layout.tiers, it.tier, added.tier) {
           (is_marked(layout, it) and not change.touched.has(it.id))
             or is_piece(layout, it, added)
-            or is_new_filler(layout, it, added)
+            or is_blank_for_gap(layout, it, added)
         } else {
           layout.spans.has(it) and not change.touched.has(it.id)
         }
@@ -477,7 +477,7 @@ proof fn add_is_placed(
     if prepared.has(layout.spans, it) and gives_way_to(layout.tiers, it.tier, added.tier) {
       (is_marked(layout, it) and not prepared.touched.has(it.id))
         or is_piece(layout, it, added)
-        or is_new_filler(layout, it, added)
+        or is_blank_for_gap(layout, it, added)
     }
   } by {
     prove has_room(layout, place, it.tier, it)
@@ -495,7 +495,7 @@ proof fn trace_span(layout: Layout, prepared: Change, place: Place, added: Exten
   require prepared.has(layout.spans, span) and has_room(layout, place, span.tier, span)
   claim (is_marked(layout, span) and not prepared.touched.has(span.id))
     or is_piece(layout, span, added)
-    or is_new_filler(layout, span, added)
+    or is_blank_for_gap(layout, span, added)
 
   labels_match(layout, prepared, place, span.tier)
   prove every _, was in layout.spans.by_id {
@@ -527,7 +527,7 @@ proof fn child_is_held(
   claim has_room(layout, place, above, child) or (above == added.tier and is_inside(child, added))
   claim if is_divider(layout.tiers, child.tier, added.tier) { not crosses(child, added) }
 
-  if is_new_filler(layout, child, added) {
+  if is_blank_for_gap(layout, child, added) {
     prove every parent: Extent {
       if layout.spans.has(parent) and parent.tier == above { are_apart(parent, child) }
     } by {
@@ -555,7 +555,7 @@ proof fn child_is_aligned(
   if not is_stuck(layout, child, added) {
     child_is_held(layout, change, place, added, child, parent.tier)
     if layout.spans.has(parent) {
-      if is_new_filler(layout, child, added) {
+      if is_blank_for_gap(layout, child, added) {
         vacancy_goes_up(layout, child.tier, child, parent)
       } else {
         prove is_held(it => layout.spans.has(it), child.tier, child)
