@@ -7,7 +7,13 @@
 pub module
 
 import ./core/change { Change }
-import ./core/edits
+import ./core/edits/add { plan_add }
+import ./core/edits/declare { fill_new_tier }
+import ./core/edits/join { plan_join }
+import ./core/edits/move_boundary { plan_boundary_move }
+import ./core/edits/move_edge { plan_edge_move }
+import ./core/edits/remove { plan_remove }
+import ./core/edits/split { plan_split }
 import ./core/layout { Layout }
 import ./core/lemmas/bounds {
   add_is_in_bounds, all_end_by, join_is_in_bounds, splice_is_in_bounds, split_is_in_bounds,
@@ -76,9 +82,7 @@ pub fn Sequence.declare(edit self, name: Str, take rule: Rule) fails Refusal {
   if @layout.tiers.any(it => it.name == name) { fail :tier_exists(name) }
   parent: Size? = if rule.parent() is some(parent_name) { @find_tier(parent_name) } else { none }
   var change = @layout.new_change()
-  if rule.is_dividing() and parent is some(index) {
-    edits.fill_new_tier(@layout, index, edit change)
-  }
+  if rule.is_dividing() and parent is some(index) { fill_new_tier(@layout, index, edit change) }
 
   // allow(slow-guard): The loop is over the change, which is gone through anyway.
   if @layout.declare(Tier { name, rule, parent }, change) is not none {
@@ -115,7 +119,7 @@ pub fn Sequence.add(edit self, tier_name: Str, start: Int, end: Int, label: Str)
   index = @find_tier(tier_name)
   @check_range(start, end)
   var change = @layout.new_change()
-  id = edits.add(@layout, Place { tier: index, start, end }, label, edit change)
+  id = plan_add(@layout, Place { tier: index, start, end }, label, edit change)
   commit(edit @layout, change)
   proof add_is_in_bounds(
     before,
@@ -155,7 +159,7 @@ pub fn Sequence.remove(edit self, id: SpanId) fails Refusal {
   }
 
   var change = @layout.new_change()
-  edits.remove(@layout, @find_span(id).extent, with_children: false, edit change)
+  plan_remove(@layout, @find_span(id).extent, with_children: false, edit change)
   commit(edit @layout, change)
 }
 
@@ -172,7 +176,7 @@ pub fn Sequence.remove_with_children(edit self, id: SpanId) fails Refusal {
   }
 
   var change = @layout.new_change()
-  edits.remove(@layout, @find_span(id).extent, with_children: true, edit change)
+  plan_remove(@layout, @find_span(id).extent, with_children: true, edit change)
   commit(edit @layout, change)
 }
 
@@ -198,7 +202,7 @@ pub fn Sequence.split(edit self, id: SpanId, position: Int) -> SpanId fails Refu
   }
 
   var change = @layout.new_change()
-  second = edits.split(@layout, extent, position, edit change)
+  second = plan_split(@layout, extent, position, edit change)
   commit(edit @layout, change)
   proof split_is_in_bounds(before, @layout, @tokens.size, extent, position, second)
   second
@@ -234,7 +238,7 @@ pub fn Sequence.join(edit self, first: SpanId, second: SpanId, label: Str) fails
   }
 
   var change = @layout.new_change()
-  edits.join(@layout, kept, other, label, edit change)
+  plan_join(@layout, kept, other, label, edit change)
   commit(edit @layout, change)
   proof join_is_in_bounds(before, @layout, @tokens.size, kept, other, label)
 }
@@ -263,7 +267,7 @@ pub fn Sequence.move_boundary(edit self, origin: Int, target: Int) fails Refusal
   if not 0 <= origin <= @tokens.size { fail :bad_position(origin) }
   if not 0 <= target <= @tokens.size { fail :bad_position(target) }
   var change = @layout.new_change()
-  if edits.move_boundary(@layout, origin, target, edit change) is some(collapsed) {
+  if plan_boundary_move(@layout, origin, target, edit change) is some(collapsed) {
     fail :blocked(:collapse, report.describe(@layout, collapsed.id))
   }
 
@@ -315,7 +319,7 @@ pub fn Sequence.move_edge(edit self, id: SpanId, edge: Edge, position: Int) fail
   spec move = EdgeMove { span: extent, edge, target: position }
   proof edge_can_stay(@layout, move)
   var change = @layout.new_change()
-  if edits.move_edge(@layout, extent, edge, position, edit change) is some(collapsed) {
+  if plan_edge_move(@layout, extent, edge, position, edit change) is some(collapsed) {
     fail :blocked(:collapse, report.describe(@layout, collapsed.id))
   }
 

@@ -1,5 +1,8 @@
 // An edit that has been planned but not made. It's laid over the spans as they were `before`, so
 // the rules can be checked on the outcome while nothing has changed yet.
+//
+// Each edit's plan is made by its own file in edits/. A plan may break a rule, and is then refused
+// by the layout, so nothing there has to look out for spans that are in the way.
 
 import ./meaning { is_covered, is_vacant }
 import ./span_set { Extent, Labeled, SpanId, SpanSet }
