@@ -2,10 +2,11 @@
 
 import ../change { Change }
 import ../layout { Layout }
-import ../lemmas/removing { removal_is_judged }
-import ../lemmas/sound { orphans_lost_a_parent }
-import ../meaning { is_blank, is_held, is_orphan, is_parent_tier }
-import ../outcomes { is_removed, is_taken }
+import ../lemmas/removing {
+  only_removes_orphans, plans_removal_on, removal_goes_on, removal_is_complete, removal_is_judged,
+}
+import ../meaning { is_blank, is_parent_tier }
+import ../outcomes { is_removed }
 import ../refusals { blocks_removal }
 import ../report { Refusal, is_refusal_of }
 import ../rules
@@ -29,52 +30,14 @@ pub fn plan_remove(layout: Layout, span: Extent, with_children: Bool, edit chang
   change.remove(span.id)
   below = descendants(layout.tiers, span.tier)
   for at, (tier, parent) in below {
-    invariant change.written.by_id.is_empty() and change.touched.has(span.id)
-    invariant every id in change.touched {
-      layout.spans.by_id.get(id) is some(it)
-        and (id == span.id or below[..at].any(done => done.0 == it.extent.tier))
-    }
-
-    invariant every id, it in layout.spans.by_id {
-      if below[..at].any(done => done.0 == it.extent.tier) {
-        change.touched.has(id)
-          == is_taken(layout, left => change.has(layout.spans, left), span, with_children, it)
-      }
-    }
+    invariant plans_removal_on(layout, change, span, with_children, below[..at])
 
     spec earlier = change
-    proof orphans_lost_a_parent(layout, change)
-    prove parent < tier and span.tier < tier and every done in below[..at] { done.0 < tier }
     remove_orphans(layout, tier, parent, with_children, edit change)
-    prove every it: Extent {
-      if it.tier < tier {
-        change.has(layout.spans, it) == earlier.has(layout.spans, it)
-      }
-    }
-
-    prove every it: Extent {
-      if it.tier <= tier {
-        is_orphan(left => change.has(layout.spans, left), layout.tiers, it)
-          == is_orphan(left => earlier.has(layout.spans, left), layout.tiers, it)
-      }
-    }
-
-    prove every id, it in layout.spans.by_id {
-      if it.extent.tier == tier {
-        change.touched.has(id)
-          == is_taken(layout, left => earlier.has(layout.spans, left), span, with_children, it)
-      }
-    }
+    proof removal_goes_on(layout, earlier, change, span, with_children, below[..at], tier, parent)
   }
 
-  proof orphans_lost_a_parent(layout, change)
-  prove every it: Extent {
-    if layout.spans.has(it)
-        and is_orphan(left => change.has(layout.spans, left), layout.tiers, it) {
-      below.any(done => done.0 == it.tier)
-    }
-  }
-
+  proof removal_is_complete(layout, change, span, with_children, below)
   proof removal_is_judged(layout, change, span, with_children)
 }
 
@@ -87,15 +50,7 @@ fn remove_orphans(
   edit change: Change,
 ) {
   proved require change.written.by_id.is_empty() and is_parent_tier(layout.tiers, parent, tier)
-  claim change.written.by_id.is_empty()
-  claim every id: SpanId {
-    change.touched.has(id)
-      == ((old change).touched.has(id)
-        or (layout.spans.by_id.get(id) is some(it)
-          and it.extent.tier == tier
-          and (with_children or is_blank(layout.tiers, it))
-          and not is_held(left => (old change).has(layout.spans, left), parent, it.extent)))
-  }
+  claim only_removes_orphans(layout, old change, change, tier, parent, with_children)
 
   // Only a dividing tier has blank spans, so there may be nothing to look for.
   if not with_children and not layout.tiers[tier].rule.is_dividing() { return }
