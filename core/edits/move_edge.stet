@@ -2,9 +2,8 @@
 
 import ../change { Change }
 import ../layout { Layout }
-import ../lemmas/moving_edge { plans_edge_move }
-import ../meaning { is_child }
-import ../outcomes { EdgeMove, is_carried, shares_edge }
+import ../lemmas/moving_edge { children_are_carried, is_only_in, plans_edge_move }
+import ../outcomes { EdgeMove, is_carried }
 import ../queries
 import ../span_set { Edge, Extent }
 import ./move { move_all }
@@ -49,41 +48,27 @@ fn carried_by_edge(layout: Layout, span: Extent, edge: Edge) -> List<Extent> {
     if going.is_empty() { continue }
     staying = parents.filter(it => not found.has(it))
     children = queries.with_edge_at(layout.spans, index, edge, position)
-
-    // Of spans that share an edge, the longer contains the shorter.
-    (longest_going, longest_staying) = (longest(going), longest(staying))
-    carried = children.filter(it => longest_staying < it.end - it.start <= longest_going)
-    prove every it in children {
-      (it.end - it.start <= longest_going) == going.any(parent => parent.contains(it))
-        and (it.end - it.start <= longest_staying) == staying.any(parent => parent.contains(it))
-    }
-
-    prove every it in carried { is_carried(layout, span, edge, it) } by {
-      prove shares_edge(layout, span, edge, it) and it.tier == index and parent_tier < index
-      prove any parent in going {
-        is_child(layout.tiers, it, parent) and is_carried(layout, span, edge, parent)
-      }
-
-      prove every parent: Extent {
-        if is_child(layout.tiers, it, parent) and shares_edge(layout, span, edge, parent) {
-          going.has(parent) and is_carried(layout, span, edge, parent)
-        }
-      }
-    }
-
-    prove every it: Extent {
-      if it.tier == index and it != span and is_carried(layout, span, edge, it) { carried.has(it) }
-    } by {
-      prove children.has(it) and any parent in going { parent.contains(it) }
-      prove every parent in staying { not parent.contains(it) } by {
-        prove shares_edge(layout, span, edge, parent) and not is_carried(layout, span, edge, parent)
-      }
-    }
-
+    carried = going_along(children, going, staying)
+    proof children_are_carried(layout, span, edge, index, going, staying, carried)
     found.extend(carried)
   }
 
   found.keys()
+}
+
+// Returns the children that are inside a parent that's going, and inside none that's staying. They
+// all share an edge, so the longer of any two contains the shorter.
+fn going_along(children: [Extent], going: [Extent], staying: [Extent]) -> List<Extent> {
+  proved require every child in children {
+    every parent in going + staying { child.start == parent.start or child.end == parent.end }
+  }
+
+  claim every it: Extent {
+    result.has(it) == (children.has(it) and is_only_in(it, going, staying))
+  }
+
+  (longest_going, longest_staying) = (longest(going), longest(staying))
+  children.filter(it => longest_staying < it.end - it.start <= longest_going)
 }
 
 // Returns the number of tokens in the longest span, or 0 if there's none.

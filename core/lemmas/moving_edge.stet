@@ -2,19 +2,68 @@
 
 import ../change { Change }
 import ../layout { Layout }
-import ../meaning {
-  are_apart, crosses, has_gap, is_child, is_covered, is_dividing, is_orphan, is_parent_tier,
-}
-import ../outcomes { EdgeMove }
+import ../meaning { are_apart, crosses, has_gap, is_child, is_inside, is_orphan, is_parent_tier }
+import ../outcomes { EdgeMove, is_carried, shares_edge }
 import ../refusals { blocks_edge_move, can_move_edge, empties_a_span, is_in_the_way }
 import ../report { Refusal, is_explanation, is_refusal_of }
 import ../rules { Violation }
-import ../span_set { Extent }
+import ../span_set { Edge, Extent }
 import ./sound { layout_is_sound }
 
 pub spec fn plans_edge_move(layout: Layout, change: Change, move: EdgeMove) -> Bool {
   move.makes(layout, it => change.get(layout.spans, it)) and every id in change.touched {
     layout.spans.by_id.get(id) is some(it) and move.takes(layout, it.extent)
+  }
+}
+
+// Whether a child is inside one of the parents that go, and none of those that stay.
+pub spec fn is_only_in(child: Extent, going: [Extent], staying: [Extent]) -> Bool {
+  going.any(parent => is_inside(child, parent))
+    and not staying.any(parent => is_inside(child, parent))
+}
+
+// The parents that go and stay settle which of a tier's spans are carried.
+pub proof fn children_are_carried(
+  layout: Layout,
+  span: Extent,
+  edge: Edge,
+  tier: Size,
+  going: [Extent],
+  staying: [Extent],
+  carried: [Extent],
+) {
+  require every it: Extent {
+    is_parent = is_parent_tier(layout.tiers, it.tier, tier) and shares_edge(layout, span, edge, it)
+    going.has(it) == (is_parent and is_carried(layout, span, edge, it))
+      and staying.has(it) == (is_parent and not is_carried(layout, span, edge, it))
+  }
+
+  require every it: Extent {
+    carried.has(it)
+      == (it.tier == tier
+        and shares_edge(layout, span, edge, it)
+        and is_only_in(it, going, staying))
+  }
+
+  claim every it in carried { is_carried(layout, span, edge, it) } by {
+    prove any parent in going {
+      is_child(layout.tiers, it, parent) and is_carried(layout, span, edge, parent)
+    }
+
+    prove every parent: Extent {
+      if is_child(layout.tiers, it, parent) and shares_edge(layout, span, edge, parent) {
+        going.has(parent) and is_carried(layout, span, edge, parent)
+      }
+    }
+  }
+
+  claim every it: Extent {
+    if it.tier == tier and it != span and is_carried(layout, span, edge, it) { carried.has(it) }
+  } by {
+    prove any parent in going { is_inside(it, parent) }
+    prove every parent in staying { not is_inside(it, parent) } by {
+      prove shares_edge(layout, span, edge, parent) and not is_carried(layout, span, edge, parent)
+    }
   }
 }
 
