@@ -18,18 +18,18 @@ import ./core/layout { Layout }
 import ./core/lemmas/bounds {
   add_is_in_bounds, all_end_by, join_is_in_bounds, splice_is_in_bounds, split_is_in_bounds,
 }
-import ./core/lemmas/moving { move_is_judged }
+import ./core/lemmas/moving_boundary { boundary_move_is_judged }
 import ./core/lemmas/moving_edge { edge_can_stay, edge_move_is_judged }
 import ./core/lemmas/sound { relabel_keeps_rules }
 import ./core/meaning { is_child }
 import ./core/outcomes {
-  EdgeMove, collapses, ends_by, has_fresh_ids, is_added, is_declared, is_joined, is_moved,
-  is_relabeled, is_removed, is_spliced, is_split, uses_boundary,
+  EdgeMove, collapses_with_boundary, ends_by, follows_boundary, has_fresh_ids, is_added,
+  is_declared, is_joined, is_relabeled, is_removed, is_spliced, is_split, uses_boundary,
 }
 import ./core/queries
 import ./core/refusals {
-  blocks_add, blocks_edge_move, blocks_join, blocks_removal, blocks_splice, can_move, can_move_edge,
-  is_move_refusal,
+  blocks_add, blocks_edge_move, blocks_join, blocks_removal, blocks_splice, can_move_boundary,
+  can_move_edge, is_boundary_move_refusal,
 }
 import ./core/report { are_lost, is_answer, is_answer_up_to, is_refusal_of, is_shown }
 import ./core/span_set { Extent, Labeled, Place }
@@ -252,15 +252,17 @@ pub fn Sequence.move_boundary(edit self, origin: Int, target: Int) fails Refusal
     == (0 <= origin <= @tokens.size
       and 0 <= target <= @tokens.size
       and uses_boundary(before.spans, origin)
-      and (every _, span in before.spans.by_id { not collapses(span.extent, origin, target) })
-      and can_move(before, origin, target))
+      and (every _, span in before.spans.by_id {
+        not collapses_with_boundary(span.extent, origin, target)
+      })
+      and can_move_boundary(before, origin, target))
   claim if fails refusal {
-    is_move_refusal(before, @tokens.size, origin, target, refusal)
+    is_boundary_move_refusal(before, @tokens.size, origin, target, refusal)
   }
 
   claim if succeeds {
     every id: SpanId {
-      is_moved(before.spans.by_id.get(id), @layout.spans.by_id.get(id), origin, target)
+      follows_boundary(before.spans.by_id.get(id), @layout.spans.by_id.get(id), origin, target)
     }
   }
 
@@ -272,7 +274,7 @@ pub fn Sequence.move_boundary(edit self, origin: Int, target: Int) fails Refusal
   }
 
   if change.touched.is_empty() { fail :no_boundary(origin) }
-  proof move_is_judged(@layout, change, origin, target)
+  proof boundary_move_is_judged(@layout, change, origin, target)
   commit(edit @layout, change)
 }
 

@@ -19,12 +19,12 @@ spec fn moved_edge(edge: Int, origin: Int, target: Int) -> Int {
   if edge == origin { target } else { edge }
 }
 
-pub spec fn collapses(span: Extent, origin: Int, target: Int) -> Bool {
+pub spec fn collapses_with_boundary(span: Extent, origin: Int, target: Int) -> Bool {
   moved_edge(span.start, origin, target) >= moved_edge(span.end, origin, target)
 }
 
 // Whether a span would be there if the boundary were moved, with no regard for the rules.
-pub spec fn is_moved_to(spans: SpanSet, origin: Int, target: Int, it: Extent) -> Bool {
+pub spec fn boundary_move_leaves(spans: SpanSet, origin: Int, target: Int, it: Extent) -> Bool {
   spans.by_id.get(it.id) is some(was)
     and it.tier == was.extent.tier
     and it.start == moved_edge(was.extent.start, origin, target)
@@ -32,7 +32,7 @@ pub spec fn is_moved_to(spans: SpanSet, origin: Int, target: Int, it: Extent) ->
 }
 
 // Whether `now` is what moving a boundary makes of `was`. None stands for an id with no span.
-pub spec fn is_moved(was: Labeled?, now: Labeled?, origin: Int, target: Int) -> Bool {
+pub spec fn follows_boundary(was: Labeled?, now: Labeled?, origin: Int, target: Int) -> Bool {
   before = was else return now is none
   after = now else return false
   after.label == before.label

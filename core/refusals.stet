@@ -6,13 +6,13 @@ import ./meaning {
   are_apart, collide, crosses, gives_way_to, has_gap, is_blank, is_child, is_divider, is_dividing,
   is_exclusive, is_inside, is_misaligned, is_orphan, is_parent_tier, obeys_all, straddles_either,
 }
-import ./outcomes { EdgeMove, collapses, is_moved_to, uses_boundary }
+import ./outcomes { EdgeMove, boundary_move_leaves, collapses_with_boundary, uses_boundary }
 import ./report { Obstacle, Refusal, is_first_lost, is_shown }
 import ./span_set { Extent, Place, SpanId }
 import ./splice { Splice }
 import ./tier { Tier }
 
-pub spec fn is_move_refusal(
+pub spec fn is_boundary_move_refusal(
   layout: Layout,
   size: Int,
   origin: Int,
@@ -31,20 +31,26 @@ pub spec fn is_move_refusal(
     :no_boundary(position) => position == origin and not uses_boundary(layout.spans, origin)
     :blocked(:collapse, span) => is_shown(layout, span)
       and layout.spans.by_id.get(span.id) is some(it)
-      and collapses(it.extent, origin, target)
-    else => blocks_move(layout, origin, target, refusal)
+      and collapses_with_boundary(it.extent, origin, target)
+    else => blocks_boundary_move(layout, origin, target, refusal)
   }
 }
 
-// Whether the spans would obey the rules if the move were made.
-pub spec fn can_move(layout: Layout, origin: Int, target: Int) -> Bool {
+// Whether the spans would obey the rules if the boundary were moved.
+pub spec fn can_move_boundary(layout: Layout, origin: Int, target: Int) -> Bool {
   opaque
-  obeys_all(it => is_moved_to(layout.spans, origin, target, it), layout.tiers)
+  obeys_all(it => boundary_move_leaves(layout.spans, origin, target, it), layout.tiers)
 }
 
 // Whether the span that's named is one that the move leaves where it is, and if the move were made,
-// would break a rule in the way that's said.
-pub spec fn blocks_move(layout: Layout, origin: Int, target: Int, refusal: Refusal) -> Bool {
+// would break a rule in the way that's said. That's never a gap, since the spans on both sides of a
+// boundary go along with it.
+pub spec fn blocks_boundary_move(
+  layout: Layout,
+  origin: Int,
+  target: Int,
+  refusal: Refusal,
+) -> Bool {
   opaque
   :blocked(obstacle, named) = refusal else return false
   span = layout.spans.by_id.get(named.id) else return false
@@ -52,13 +58,15 @@ pub spec fn blocks_move(layout: Layout, origin: Int, target: Int, refusal: Refus
     and named.start != origin
     and named.end != origin
     and is_in_the_way(
-      it => is_moved_to(layout.spans, origin, target, it),
+      it => boundary_move_leaves(layout.spans, origin, target, it),
       layout.tiers,
       obstacle,
       span.extent,
     )
 }
 
+// Whether a span that stays would break a rule in the way that's said, after either kind of move.
+// A gap or a collapse may name a span that moves, so each move says for itself when it has those.
 pub spec fn is_in_the_way(
   has: fn(Extent) -> Bool,
   tiers: [Tier],
@@ -70,7 +78,6 @@ pub spec fn is_in_the_way(
     :child => is_orphan(has, tiers, span)
       or any parent: Extent { has(parent) and is_misaligned(tiers, span, parent) }
     :parent => any child: Extent { has(child) and sticks_out(has, tiers, child, span) }
-    // Moving a boundary never leaves a gap, since the spans on both sides of it go along.
     :gap | :collapse => false
   }
 }

@@ -18,8 +18,9 @@ pub data Splice { start: Size, end: Size, count: Size, side: Side = :neither } w
 
 fn Splice.growth(self) -> Int { @count - (@end - @start) }
 
-// `is_pushed` says whether the edge goes after tokens that are inserted right at it.
-fn Splice.move_edge(self, edge: Size, is_pushed: Bool) -> Size {
+// Returns where a span's edge goes. `is_pushed` says whether it goes after tokens that are inserted
+// right at it.
+fn Splice.new_position(self, edge: Size, is_pushed: Bool) -> Size {
   shifts = if @start == edge == @end { is_pushed } else { edge >= @end }
   if shifts { edge + @growth() } else { min(edge, @start + @count) }
 }
@@ -35,8 +36,8 @@ fn Splice.move(self, extent: Extent) -> Extent? {
     is_emptied(self, extent)
   }
 
-  start = @move_edge(extent.start, is_pushed: @side != :after)
-  end = @move_edge(extent.end, is_pushed: @side == :before)
+  start = @new_position(extent.start, is_pushed: @side != :after)
+  end = @new_position(extent.end, is_pushed: @side == :before)
   if start < end { Extent { ..extent, start, end } } else { none }
 }
 

@@ -2,7 +2,7 @@
 
 import ../change { Change }
 import ../layout { Layout }
-import ../outcomes { collapses, is_moved }
+import ../outcomes { collapses_with_boundary, follows_boundary }
 import ../span_set { Extent }
 
 // Moves the edge that each of the spans has at `origin`, and stops at the first that would be left
@@ -16,7 +16,7 @@ pub fn move_all(
 ) -> Extent? {
   proved require change.touched.is_empty() and every it in extents { layout.spans.has(it) }
   claim if result is some(span) {
-    extents.has(span) and collapses(span, origin, target)
+    extents.has(span) and collapses_with_boundary(span, origin, target)
   } else {
     every it in extents { change.touched.has(it.id) }
   }
@@ -43,6 +43,6 @@ spec fn only_moves(
   every id in change.touched {
     layout.spans.by_id.get(id) is some(was)
       and extents.has(was.extent)
-      and is_moved(was, change.written.by_id.get(id), origin, target)
+      and follows_boundary(was, change.written.by_id.get(id), origin, target)
   }
 }

@@ -2,8 +2,8 @@
 
 import ../change { Change }
 import ../layout { Layout }
-import ../lemmas/moving { only_touches_boundary }
-import ../outcomes { collapses, is_moved, uses_boundary }
+import ../lemmas/moving_boundary { only_touches_boundary }
+import ../outcomes { collapses_with_boundary, follows_boundary, uses_boundary }
 import ../queries
 import ../span_set { Extent, SpanId }
 import ./move { move_all }
@@ -18,10 +18,10 @@ pub fn plan_boundary_move(
 ) -> Extent? {
   require change.touched.is_empty()
   claim if result is some(span) {
-    layout.spans.has(span) and collapses(span, origin, target)
+    layout.spans.has(span) and collapses_with_boundary(span, origin, target)
   } else {
     every id: SpanId {
-      is_moved(layout.spans.by_id.get(id), change.get(layout.spans, id), origin, target)
+      follows_boundary(layout.spans.by_id.get(id), change.get(layout.spans, id), origin, target)
     }
   }
 

@@ -1,10 +1,11 @@
-// Takes a move from the rule that its plan breaks to the span that its refusal names.
+// Takes the move of a boundary from the rule that its plan breaks to the span that its refusal
+// names.
 
 import ../change { Change }
 import ../layout { Layout }
 import ../meaning { are_apart, crosses, is_covered, is_dividing, is_orphan, is_parent_tier }
-import ../outcomes { collapses, is_moved, is_moved_to }
-import ../refusals { blocks_move, can_move, is_in_the_way }
+import ../outcomes { boundary_move_leaves, collapses_with_boundary, follows_boundary }
+import ../refusals { blocks_boundary_move, can_move_boundary, is_in_the_way }
 import ../report { Refusal, is_explanation, is_refusal_of }
 import ../rules { Violation }
 import ../span_set { Extent, SpanId }
@@ -17,33 +18,38 @@ pub spec fn only_touches_boundary(layout: Layout, change: Change, origin: Int) -
   }
 }
 
-pub proof fn move_is_judged(layout: Layout, change: Change, origin: Size, target: Size) {
+pub proof fn boundary_move_is_judged(layout: Layout, change: Change, origin: Size, target: Size) {
   require every id: SpanId {
-    is_moved(layout.spans.by_id.get(id), change.get(layout.spans, id), origin, target)
+    follows_boundary(layout.spans.by_id.get(id), change.get(layout.spans, id), origin, target)
   }
 
-  require every _, span in layout.spans.by_id { not collapses(span.extent, origin, target) }
+  require every _, span in layout.spans.by_id {
+    not collapses_with_boundary(span.extent, origin, target)
+  }
+
   require only_touches_boundary(layout, change, origin)
-  claim layout.accepts(change) == can_move(layout, origin, target)
+  claim layout.accepts(change) == can_move_boundary(layout, origin, target)
   claim every refusal: Refusal {
-    if is_refusal_of(layout, change, refusal) { blocks_move(layout, origin, target, refusal) }
+    if is_refusal_of(layout, change, refusal) {
+      blocks_boundary_move(layout, origin, target, refusal)
+    }
   }
 
   prove every it: Extent {
-    change.has(layout.spans, it) == is_moved_to(layout.spans, origin, target, it)
+    change.has(layout.spans, it) == boundary_move_leaves(layout.spans, origin, target, it)
   }
 
   prove every violation: Violation, refusal: Refusal {
     if violation.is_real(layout.tiers, layout.spans, change)
         and is_explanation(layout, violation, refusal) {
-      blocks_move(layout, origin, target, refusal)
+      blocks_boundary_move(layout, origin, target, refusal)
     }
   } by {
-    move_is_blocked(layout, change, origin, target, violation, refusal)
+    boundary_move_is_blocked(layout, change, origin, target, violation, refusal)
   }
 }
 
-proof fn move_is_blocked(
+proof fn boundary_move_is_blocked(
   layout: Layout,
   change: Change,
   origin: Size,
@@ -52,18 +58,21 @@ proof fn move_is_blocked(
   refusal: Refusal,
 ) {
   require every id: SpanId {
-    is_moved(layout.spans.by_id.get(id), change.get(layout.spans, id), origin, target)
+    follows_boundary(layout.spans.by_id.get(id), change.get(layout.spans, id), origin, target)
   }
 
   require every it: Extent {
-    change.has(layout.spans, it) == is_moved_to(layout.spans, origin, target, it)
+    change.has(layout.spans, it) == boundary_move_leaves(layout.spans, origin, target, it)
   }
 
-  require every _, span in layout.spans.by_id { not collapses(span.extent, origin, target) }
+  require every _, span in layout.spans.by_id {
+    not collapses_with_boundary(span.extent, origin, target)
+  }
+
   require only_touches_boundary(layout, change, origin)
   require violation.is_real(layout.tiers, layout.spans, change)
     and is_explanation(layout, violation, refusal)
-  claim blocks_move(layout, origin, target, refusal)
+  claim blocks_boundary_move(layout, origin, target, refusal)
 
   layout_is_sound(layout)
   match violation {
@@ -72,7 +81,7 @@ proof fn move_is_blocked(
       prove are_apart(source(layout, changed), source(layout, other))
       prove layout.spans.has(other) and other.start != origin and other.end != origin
       prove is_in_the_way(
-        it => is_moved_to(layout.spans, origin, target, it),
+        it => boundary_move_leaves(layout.spans, origin, target, it),
         layout.tiers,
         :overlap,
         other,
@@ -81,10 +90,10 @@ proof fn move_is_blocked(
     :gap(parent, token) => {
       prove every tier: Size {
         if is_dividing(layout.tiers, tier) and is_parent_tier(layout.tiers, parent.tier, tier) {
-          is_covered(it => is_moved_to(layout.spans, origin, target, it), tier, token)
+          is_covered(it => boundary_move_leaves(layout.spans, origin, target, it), tier, token)
         }
       } by {
-        move_leaves_no_gap(layout, origin, target, parent, tier, token)
+        boundary_move_opens_no_gap(layout, origin, target, parent, tier, token)
       }
 
       prove false
@@ -93,22 +102,26 @@ proof fn move_is_blocked(
       prove layout.spans.has(source(layout, child)) and layout.spans.has(source(layout, parent))
       prove not crosses(source(layout, child), source(layout, parent))
       prove is_in_the_way(
-        it => is_moved_to(layout.spans, origin, target, it),
+        it => boundary_move_leaves(layout.spans, origin, target, it),
         layout.tiers,
         :child,
         child,
       )
       prove is_in_the_way(
-        it => is_moved_to(layout.spans, origin, target, it),
+        it => boundary_move_leaves(layout.spans, origin, target, it),
         layout.tiers,
         :parent,
         parent,
       )
     }
     :orphan(child) => {
-      prove is_orphan(it => is_moved_to(layout.spans, origin, target, it), layout.tiers, child)
+      prove is_orphan(
+        it => boundary_move_leaves(layout.spans, origin, target, it),
+        layout.tiers,
+        child,
+      )
       prove is_in_the_way(
-        it => is_moved_to(layout.spans, origin, target, it),
+        it => boundary_move_leaves(layout.spans, origin, target, it),
         layout.tiers,
         :child,
         child,
@@ -124,7 +137,7 @@ proof fn move_is_blocked(
           and crosses(child, parent.extent)
         prove change.get(layout.spans, span.id) is some(parent)
           and is_in_the_way(
-            it => is_moved_to(layout.spans, origin, target, it),
+            it => boundary_move_leaves(layout.spans, origin, target, it),
             layout.tiers,
             :parent,
             parent.extent,
@@ -139,7 +152,7 @@ spec fn source(layout: Layout, moved: Extent) -> Extent {
   layout.spans.by_id.get(moved.id)?.extent else moved
 }
 
-proof fn move_leaves_no_gap(
+proof fn boundary_move_opens_no_gap(
   layout: Layout,
   origin: Size,
   target: Size,
@@ -147,10 +160,14 @@ proof fn move_leaves_no_gap(
   tier: Size,
   token: Int,
 ) {
-  require every _, span in layout.spans.by_id { not collapses(span.extent, origin, target) }
-  require is_moved_to(layout.spans, origin, target, parent) and parent.start <= token < parent.end
+  require every _, span in layout.spans.by_id {
+    not collapses_with_boundary(span.extent, origin, target)
+  }
+
+  require boundary_move_leaves(layout.spans, origin, target, parent)
+    and parent.start <= token < parent.end
   require is_dividing(layout.tiers, tier) and is_parent_tier(layout.tiers, parent.tier, tier)
-  claim is_covered(it => is_moved_to(layout.spans, origin, target, it), tier, token)
+  claim is_covered(it => boundary_move_leaves(layout.spans, origin, target, it), tier, token)
 
   layout_is_sound(layout)
   was = source(layout, parent)
@@ -172,7 +189,7 @@ proof fn move_leaves_no_gap(
   prove if was.start <= token < was.end { is_covered(it => layout.spans.has(it), tier, token) }
   prove every child: Extent {
     if layout.spans.has(child) {
-      is_moved_to(layout.spans, origin, target, Extent {
+      boundary_move_leaves(layout.spans, origin, target, Extent {
         ..child,
         start: if child.start == origin { target } else { child.start },
         end: if child.end == origin { target } else { child.end },
