@@ -3,13 +3,14 @@
 
 import ../change { Change }
 import ../layout { Layout }
-import ../meaning { are_apart, crosses, is_covered, is_dividing, is_orphan, is_parent_tier }
+import ../meaning { is_covered, is_dividing, is_parent_tier }
 import ../outcomes { boundary_move_leaves, collapses_with_boundary, follows_boundary }
-import ../refusals { blocks_boundary_move, can_move_boundary, is_in_the_way }
+import ../refusals { blocks_boundary_move, can_move_boundary }
 import ../report { Refusal, is_explanation, is_refusal_of }
 import ../rules { Violation }
 import ../span_set { Extent, SpanId }
-import ./sound { layout_is_sound }
+import ./moving { move_is_blocked }
+import ./sound { layout_is_sound, source }
 
 pub spec fn only_touches_boundary(layout: Layout, change: Change, origin: Int) -> Bool {
   every id in change.touched {
@@ -45,49 +46,7 @@ pub proof fn boundary_move_is_judged(layout: Layout, change: Change, origin: Siz
       blocks_boundary_move(layout, origin, target, refusal)
     }
   } by {
-    boundary_move_is_blocked(layout, change, origin, target, violation, refusal)
-  }
-}
-
-proof fn boundary_move_is_blocked(
-  layout: Layout,
-  change: Change,
-  origin: Size,
-  target: Size,
-  violation: Violation,
-  refusal: Refusal,
-) {
-  require every id: SpanId {
-    follows_boundary(layout.spans.by_id.get(id), change.get(layout.spans, id), origin, target)
-  }
-
-  require every it: Extent {
-    change.has(layout.spans, it) == boundary_move_leaves(layout.spans, origin, target, it)
-  }
-
-  require every _, span in layout.spans.by_id {
-    not collapses_with_boundary(span.extent, origin, target)
-  }
-
-  require only_touches_boundary(layout, change, origin)
-  require violation.is_real(layout.tiers, layout.spans, change)
-    and is_explanation(layout, violation, refusal)
-  claim blocks_boundary_move(layout, origin, target, refusal)
-
-  layout_is_sound(layout)
-  match violation {
-    :overlap(changed, other) => {
-      prove layout.spans.has(source(layout, changed)) and layout.spans.has(source(layout, other))
-      prove are_apart(source(layout, changed), source(layout, other))
-      prove layout.spans.has(other) and other.start != origin and other.end != origin
-      prove is_in_the_way(
-        it => boundary_move_leaves(layout.spans, origin, target, it),
-        layout.tiers,
-        :overlap,
-        other,
-      )
-    }
-    :gap(parent, token) => {
+    if violation is :gap(parent, token) {
       prove every tier: Size {
         if is_dividing(layout.tiers, tier) and is_parent_tier(layout.tiers, parent.tier, tier) {
           is_covered(it => boundary_move_leaves(layout.spans, origin, target, it), tier, token)
@@ -97,59 +56,18 @@ proof fn boundary_move_is_blocked(
       }
 
       prove false
-    }
-    :crossing(child, parent) => {
-      prove layout.spans.has(source(layout, child)) and layout.spans.has(source(layout, parent))
-      prove not crosses(source(layout, child), source(layout, parent))
-      prove is_in_the_way(
+    } else {
+      move_is_blocked(
+        layout,
+        change,
+        origin,
+        target,
         it => boundary_move_leaves(layout.spans, origin, target, it),
-        layout.tiers,
-        :child,
-        child,
+        violation,
+        refusal,
       )
-      prove is_in_the_way(
-        it => boundary_move_leaves(layout.spans, origin, target, it),
-        layout.tiers,
-        :parent,
-        parent,
-      )
-    }
-    :orphan(child) => {
-      prove is_orphan(
-        it => boundary_move_leaves(layout.spans, origin, target, it),
-        layout.tiers,
-        child,
-      )
-      prove is_in_the_way(
-        it => boundary_move_leaves(layout.spans, origin, target, it),
-        layout.tiers,
-        :child,
-        child,
-      )
-      prove layout.spans.by_id.get(child.id) is some(was)
-        and layout.spans.has(was.extent)
-        and not is_orphan(it => layout.spans.has(it), layout.tiers, was.extent)
-      prove refusal is :blocked(_, _)
-      if refusal is :blocked(:parent, span) {
-        prove change.get(layout.spans, span.id) is some(parent)
-          and change.has(layout.spans, parent.extent)
-          and parent.extent.id == span.id
-          and crosses(child, parent.extent)
-        prove change.get(layout.spans, span.id) is some(parent)
-          and is_in_the_way(
-            it => boundary_move_leaves(layout.spans, origin, target, it),
-            layout.tiers,
-            :parent,
-            parent.extent,
-          )
-      }
     }
   }
-}
-
-// Where a span was before the move.
-spec fn source(layout: Layout, moved: Extent) -> Extent {
-  layout.spans.by_id.get(moved.id)?.extent else moved
 }
 
 proof fn boundary_move_opens_no_gap(

@@ -2,13 +2,13 @@
 
 import ../change { Change }
 import ../layout { Layout }
-import ../meaning { are_apart, crosses, has_gap, is_child, is_inside, is_orphan, is_parent_tier }
+import ../meaning { has_gap, is_child, is_inside, is_parent_tier }
 import ../outcomes { EdgeMove, is_carried, shares_edge }
-import ../refusals { blocks_edge_move, can_move_edge, empties_a_span, is_in_the_way }
+import ../refusals { blocks_edge_move, can_move_edge, empties_a_span }
 import ../report { Refusal, is_explanation, is_refusal_of }
 import ../rules { Violation }
 import ../span_set { Edge, Extent }
-import ./sound { layout_is_sound }
+import ./moving { is_move, move_is_blocked }
 
 pub spec fn plans_edge_move(layout: Layout, change: Change, move: EdgeMove) -> Bool {
   move.makes(layout, it => change.get(layout.spans, it)) and every id in change.touched {
@@ -74,6 +74,8 @@ pub proof fn edge_move_is_judged(layout: Layout, change: Change, move: EdgeMove)
     if is_refusal_of(layout, change, refusal) { blocks_edge_move(layout, move, refusal) }
   }
 
+  origin = move.span.position_of(move.edge)
+  prove is_move(layout, change, origin, move.target)
   prove not empties_a_span(layout, move)
   prove every it: Extent { change.has(layout.spans, it) == move.leaves(layout, it) }
   prove every violation: Violation, refusal: Refusal {
@@ -82,7 +84,19 @@ pub proof fn edge_move_is_judged(layout: Layout, change: Change, move: EdgeMove)
       blocks_edge_move(layout, move, refusal)
     }
   } by {
-    edge_move_is_blocked(layout, change, move, violation, refusal)
+    if violation is :gap(parent, token) {
+      prove has_gap(it => move.leaves(layout, it), layout.tiers, parent, token)
+    } else {
+      move_is_blocked(
+        layout,
+        change,
+        origin,
+        move.target,
+        it => move.leaves(layout, it),
+        violation,
+        refusal,
+      )
+    }
   }
 }
 
@@ -91,57 +105,4 @@ pub proof fn edge_can_stay(layout: Layout, move: EdgeMove) {
     prove not empties_a_span(layout, move)
     prove every it: Extent { move.leaves(layout, it) == layout.spans.has(it) }
   }
-}
-
-proof fn edge_move_is_blocked(
-  layout: Layout,
-  change: Change,
-  move: EdgeMove,
-  violation: Violation,
-  refusal: Refusal,
-) {
-  require plans_edge_move(layout, change, move) and not empties_a_span(layout, move)
-  require every it: Extent { change.has(layout.spans, it) == move.leaves(layout, it) }
-  require violation.is_real(layout.tiers, layout.spans, change)
-    and is_explanation(layout, violation, refusal)
-  claim blocks_edge_move(layout, move, refusal)
-
-  layout_is_sound(layout)
-  match violation {
-    :overlap(changed, other) => {
-      prove layout.spans.has(source(layout, changed)) and layout.spans.has(source(layout, other))
-      prove are_apart(source(layout, changed), source(layout, other))
-      prove layout.spans.has(other) and not move.takes(layout, other)
-      prove is_in_the_way(it => move.leaves(layout, it), layout.tiers, :overlap, other)
-    }
-    :gap(parent, token) => {
-      prove has_gap(it => move.leaves(layout, it), layout.tiers, parent, token)
-    }
-    :crossing(child, parent) => {
-      prove layout.spans.has(source(layout, child)) and layout.spans.has(source(layout, parent))
-      prove not crosses(source(layout, child), source(layout, parent))
-      prove is_in_the_way(it => move.leaves(layout, it), layout.tiers, :child, child)
-      prove is_in_the_way(it => move.leaves(layout, it), layout.tiers, :parent, parent)
-    }
-    :orphan(child) => {
-      prove is_orphan(it => move.leaves(layout, it), layout.tiers, child)
-      prove is_in_the_way(it => move.leaves(layout, it), layout.tiers, :child, child)
-      prove layout.spans.has(source(layout, child))
-        and not is_orphan(it => layout.spans.has(it), layout.tiers, source(layout, child))
-      prove refusal is :blocked(_, _)
-      if refusal is :blocked(:parent, span) {
-        prove change.get(layout.spans, span.id) is some(parent)
-          and change.has(layout.spans, parent.extent)
-          and parent.extent.id == span.id
-          and crosses(child, parent.extent)
-        prove change.get(layout.spans, span.id) is some(parent)
-          and is_in_the_way(it => move.leaves(layout, it), layout.tiers, :parent, parent.extent)
-      }
-    }
-  }
-}
-
-// Where a span was before the move.
-spec fn source(layout: Layout, moved: Extent) -> Extent {
-  layout.spans.by_id.get(moved.id)?.extent else moved
 }

@@ -32,6 +32,11 @@ pub spec fn is_sound(layout: Layout) -> Bool {
 
 pub proof fn layout_is_sound(layout: Layout) { claim is_sound(layout) }
 
+// Where a span was before an edit that moved it.
+pub spec fn source(before: Layout, span: Extent) -> Extent {
+  before.spans.by_id.get(span.id)?.extent else span
+}
+
 pub proof fn relabel_keeps_rules(layout: Layout, change: Change) {
   require every it: Extent { change.has(layout.spans, it) == layout.spans.has(it) }
   claim layout.accepts(change)

@@ -10,7 +10,7 @@ import ../outcomes { follows, is_blank_for, is_emptied, spliced_end, spliced_sta
 import ../span_set { Extent, SpanId, SpanSet }
 import ../splice { Splice }
 import ../tier { Tier }
-import ./sound { layout_is_sound }
+import ./sound { source }
 
 // Whether the spans of the first `done` tiers have followed the edit, and nothing else has changed.
 pub spec fn have_moved(before: SpanSet, moved: SpanSet, splice: Splice, done: Int) -> Bool {
@@ -67,12 +67,7 @@ spec fn is_outcome(before: Layout, moved: SpanSet, after: SpanSet, splice: Splic
     and are_filled(before.tiers, moved, after, splice, before.tiers.size)
 }
 
-// Where a span was before the edit.
-spec fn source(before: Layout, span: Extent) -> Extent {
-  before.spans.by_id.get(span.id)?.extent else span
-}
-
-// Where a span is after it.
+// Where a span is after the edit.
 spec fn image(moved: SpanSet, span: Extent) -> Extent { moved.by_id.get(span.id)?.extent else span }
 
 spec fn goes_to(splice: Splice, was: Extent, now: Extent) -> Bool {
