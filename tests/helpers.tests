@@ -39,7 +39,7 @@ pub fn crosstalk() -> Sequence<Char> {
   text
 }
 
-pub fn all_spans(text: Sequence<Char>) -> List<Span> {
+pub fn all_spans<Token: Owned>(text: Sequence<Token>) -> List<Span> {
   text.tiers().flat_map(it => text.spans(it.0))
 }
 

@@ -2,7 +2,8 @@
 
 import json { Json }
 import random { Rng }
-import tiers { Edge, Refusal, Rule, Sequence, Side, Span, SpanId }
+import tiers { Edge, Obstacle, Refusal, Rule, Sequence, Side, Span, SpanId }
+import ./helpers { all_spans }
 import ./model { Model, holds, new_id, share_a_token }
 
 // The model goes through its tokens one by one, so it only has a few.
@@ -10,12 +11,12 @@ const first_size = 24
 
 // Each of the model's tokens stands for a run of the sequence's, which may be very long. `marks`
 // holds the sequence's position for each of the model's.
-data Recording { text: Sequence<()>, marks: List<Int> }
+data Recording { text: Sequence<()>, marks: List<Int>, scale: Int }
 
 fn Recording.new(edit rng: Rng, scale: Int) -> Recording {
   var marks: List<Int> = [0]
   for at in 0..first_size { marks.push(marks[at] + random_run(edit rng, scale)) }
-  Recording { text: Sequence.new(List.filled(marks[first_size], ())), marks }
+  Recording { text: Sequence.new(List.filled(marks[first_size], ())), marks, scale }
 }
 
 // A run is at most about 16 to the power `scale` tokens long. Most are within two tokens of a power
@@ -48,10 +49,47 @@ type Edit =
   | join(Span, Span)
   | move_boundary(Int, Int)
   | move_edge(Span, Edge, Int)
+  | insert_tokens(position: Int, runs: List<Int>, side: Side)  // `runs` has the new runs' lengths.
+  | replace_tokens(start: Int, end: Int, runs: List<Int>, remove_emptied: Bool)
 
 fn pick<T: Copy + Owned>(edit rng: Rng, items: [T]) -> T { items[rng.below(items.size)] }
 
-fn random_edit(edit rng: Rng, model: Model, size: Int) -> Edit {
+fn Recording.random_edit(self, edit rng: Rng, model: Model) -> Edit {
+  // The edits to the spans need at least one token.
+  if @size() == 0 or rng.below(5) == 0 {
+    @random_token_edit(edit rng)
+  } else {
+    random_span_edit(edit rng, model, @size())
+  }
+}
+
+fn Recording.random_token_edit(self, edit rng: Rng) -> Edit {
+  if @size() == 0 or rng.below(2) == 0 {
+    position = rng.below(@size() + 1)
+    count = rng.below(if @size() < first_size { 8 } else { 3 })
+    runs = @random_runs(edit rng, position, position, count)
+    return :insert_tokens(position, runs, pick(edit rng, Side.all))
+  }
+
+  start = rng.below(@size())
+  end = start + 1 + rng.below(min(@size() - start, pick(edit rng, [3, 8, @size()])))
+  count = rng.below(5)
+  runs = @random_runs(edit rng, start, end, count)
+  :replace_tokens(start, end, runs, remove_emptied: rng.below(2) == 0)
+}
+
+// Returns the lengths of `count` runs to go in place of those from `start` up to `end`. The first
+// ones are as long as those that they replace, so that a boundary that stays is still on its mark.
+fn Recording.random_runs(self, edit rng: Rng, start: Int, end: Int, count: Int) -> List<Int> {
+  var runs = List<Int>()
+  for at in start..start + count {
+    runs.push(if at < end { @marks[at + 1] - @marks[at] } else { random_run(edit rng, @scale) })
+  }
+
+  runs
+}
+
+fn random_span_edit(edit rng: Rng, model: Model, size: Int) -> Edit {
   names = model.rules.keys()
   if names.is_empty() {
     return :declare("t0", pick(edit rng, [Rule.disjoint, :overlapping]))
@@ -93,24 +131,64 @@ fn random_edit(edit rng: Rng, model: Model, size: Int) -> Edit {
   }
 }
 
-// Returns the id that `add` or `split` returns.
-fn Recording.perform(edit self, step: Edit) -> SpanId? {
+type Outcome =
+  | done
+  | made(SpanId)      // What `add` or `split` returns.
+  | lost(List<Span>)  // What a replacement returns, at the model's positions.
+  | refused(Refusal)
+
+fn Recording.perform(edit self, step: Edit) -> Outcome {
   match step {
     :declare(name, rule) => @text.declare(name, rule)
-    :add(span) => return @text.add(span.tier, @marks[span.start], @marks[span.end], span.label)
+    :add(span) =>
+      return :made(@text.add(span.tier, @marks[span.start], @marks[span.end], span.label))
     :relabel(span, label) => @text.relabel(span.id, label)
     :remove(span, false) => @text.remove(span.id)
     :remove(span, true) => @text.remove_with_children(span.id)
-    :split(span, position) => return @text.split(span.id, @marks[position])
+    :split(span, position) => return :made(@text.split(span.id, @marks[position]))
     :join(first, second) => @text.join(first.id, second.id, "joined")
     :move_boundary(origin, target) => @text.move_boundary(@marks[origin], @marks[target])
     :move_edge(span, edge, position) => @text.move_edge(span.id, edge, @marks[position])
+    :insert_tokens(position, runs, side) => {
+      @text.insert_tokens(@marks[position], List.filled(runs.sum(), ()), side)
+      @replace_marks(position, position, runs)
+    }
+    :replace_tokens(start, end, runs, remove_emptied) => {
+      lost = @all_in_model(
+        if runs.is_empty() {
+          @text.delete_tokens(@marks[start], @marks[end], remove_emptied)
+        } else {
+          @text.replace_tokens(
+            @marks[start],
+            @marks[end],
+            List.filled(runs.sum(), ()),
+            remove_emptied,
+          )
+        }
+      )
+
+      @replace_marks(start, end, runs)
+      return :lost(lost)
+    }
   }
 
-  none
+  :done
 }
 
-fn predict(edit model: Model, step: Edit, size: Int) {
+// Marks runs of these lengths in place of those from `start` up to `end`.
+fn Recording.replace_marks(edit self, start: Int, end: Int, runs: [Int]) {
+  var marks = copy @marks[..start + 1]
+  for at, length in runs { marks.push(marks[start + at] + length) }
+  growth = marks[start + runs.size] - @marks[end]
+  @marks = marks + @marks[end + 1..].map(it => it + growth)
+}
+
+// What the model makes of an edit, whether or not it's allowed. `lost` has the spans, other than
+// blank ones, that it leaves with no tokens.
+data Prediction { model: Model, lost: List<Span>, is_allowed: Bool }
+
+fn predict(take model: Model, step: Edit, size: Int) -> Prediction {
+  var lost = List<Span>(), may_lose = false
   match step {
     :declare(name, rule) => model.declare(name, rule, size)
     :add(span) => model.add(span, size)
@@ -122,12 +200,20 @@ fn predict(edit model: Model, step: Edit, size: Int) {
     :join(first, second) => model.join(first, second, "joined", size)
     :move_boundary(origin, target) => model.move_boundary(origin, target)
     :move_edge(span, edge, position) => model.move_edge(span, edge, position)
+    :insert_tokens(position, runs, side) =>
+      model.insert_tokens(position, runs.size, side, size + runs.size)
+    :replace_tokens(start, end, runs, remove_emptied) => {
+      lost = model.replace_tokens(start, end, runs.size)
+      may_lose = remove_emptied
+    }
   }
+
+  is_allowed = model.obeys_rules() and (may_lose or lost.is_empty())
+  Prediction { model, lost, is_allowed }
 }
 
 fn Recording.snapshot(self) -> Model {
-  spans = @text.tiers().flat_map(it => @text.spans(it.0))
-  Model { rules: Map.of_pairs(@text.tiers()), spans: @all_in_model(spans) }
+  Model { rules: Map.of_pairs(@text.tiers()), spans: @all_in_model(all_spans(@text)) }
 }
 
 // Hides the ids that are new, and the order, which the model doesn't predict.
@@ -136,20 +222,77 @@ fn comparable(spans: [Span], used_ids: Set<SpanId>) -> List<Span> {
   masked.sorted_by(it => (it.tier[..], it.start, it.end, it.label[..], Int(it.id)))
 }
 
-fn Recording.check_ids(self, step: Edit, returned: SpanId?, used_ids: Set<SpanId>) {
-  if returned is some(id) {
-    expect used_ids.all(it => Int(it) < Int(id))
-    match step {
-      :add(span) => expect @get(id) == Span { ..span, id }
-      :split(span, position) => expect @get(id) == Span { ..span, id, start: position }
-      else => panic("no other edit returns an id")
-    }
+// Makes an edit, and holds its outcome to the model, which is how the recording was before.
+fn Recording.try_edit(edit self, before: Model, step: Edit, used_ids: Set<SpanId>) -> Outcome {
+  expected = predict(before, step, @size())
+  outcome = @perform(step) catch refusal { :refused(refusal) }
+  after = @snapshot()
+  expect @text.tokens.size == @marks[@size()]
+  expect (outcome is not :refused(_)) == expected.is_allowed
+  if expected.is_allowed {
+    expect after.rules == expected.model.rules
+    expect comparable(after.spans, used_ids) == comparable(expected.model.spans, used_ids)
+  } else {
+    expect after == before
   }
 
   // No two spans have the same id, and one that's gone can't be read.
-  spans = @snapshot().spans
-  expect spans.all(it => @get(it.id) == it)
-  expect used_ids.all(id => @get(id) == spans.first_where(it => it.id == id))
+  expect after.spans.all(it => @get(it.id) == it)
+  expect used_ids.all(id => @get(id) == after.spans.first_where(it => it.id == id))
+
+  match outcome {
+    :done => {}
+    :made(id) => @check_new_id(step, id, used_ids)
+    :lost(spans) => expect spans == expected.lost
+    :refused(refusal) => @check_refusal(before, step, expected, refusal)
+  }
+
+  outcome
+}
+
+fn Recording.check_new_id(self, step: Edit, id: SpanId, used_ids: Set<SpanId>) {
+  expect used_ids.all(it => Int(it) < Int(id))
+  match step {
+    :add(span) => expect @get(id) == Span { ..span, id }
+    :split(span, position) => expect @get(id) == Span { ..span, id, start: position }
+    else => panic("no other edit returns an id")
+  }
+}
+
+fn Recording.check_refusal(
+  self,
+  before: Model,
+  step: Edit,
+  expected: Prediction,
+  refusal: Refusal,
+) {
+  :blocked(obstacle, named) = refusal else {
+    expect refusal is :no_parent(tier)
+      and step is :add(added)
+      and not before.on(tier).any(it => share_a_token(it, added))
+    return
+  }
+
+  span = @in_model(named)
+  expect before.spans.has(span)
+  if step.is_on_tokens() {
+    expect obstacle == :collapse and expected.lost.first() == span
+  } else {
+    expect expected.model.is_to_blame(span.id, obstacle)
+    expect expected.model.comes_first(span, obstacle)
+    expect expected.model.spans.has(span) or may_name_a_changed_span(step, obstacle)
+  }
+}
+
+fn Edit.is_on_tokens(self) -> Bool {
+  self is :insert_tokens(_, _, _) | :replace_tokens(_, _, _, _)
+}
+
+// Whether the span in the way may be one that the edit itself changes.
+table may_name_a_changed_span(step: Edit, obstacle: Obstacle) -> Bool {
+  _                   | :collapse => true
+  :move_edge(_, _, _) | :gap      => true
+  _                   | _         => false
 }
 
 fn Recording.check_queries(self, model: Model, span: Span, tier: Str, limit: Size) {
@@ -171,153 +314,51 @@ fn Recording.check_queries(self, model: Model, span: Span, tier: Str, limit: Siz
   expect @all_in_model(@text.following(tier, span.id, limit)) == later.first_items(limit)
 }
 
-// Returns the marks for `count` runs in place of those from `start` up to `end`. The first ones are
-// as long as those that they replace, so that a boundary that stays is still on its mark.
-fn Recording.spliced_marks(
-  self,
-  edit rng: Rng,
-  scale: Int,
-  start: Int,
-  end: Int,
-  count: Int,
-) -> List<Int> {
-  var marks = copy @marks[..start + 1]
-  for at in start..start + count {
-    marks.push(if at < end { @marks[at + 1] } else { marks[at] + random_run(edit rng, scale) })
-  }
-
-  growth = marks[start + count] - @marks[end]
-  marks + @marks[end + 1..].map(it => it + growth)
+fn kind_of(refusal: Refusal, step: Edit) -> Text {
+  :blocked(obstacle, _) = refusal else return "no_parent"
+  if step.is_on_tokens() { return "{obstacle.name} by tokens" }
+  if step is :move_edge(_, _, _) { "{obstacle.name} of an edge" } else { obstacle.name }
 }
 
-fn Recording.insert_at_random(edit self, edit rng: Rng, scale: Int, edit model: Model) {
-  position = rng.below(@size() + 1)
-  count = rng.below(if @size() < first_size { 8 } else { 3 })
-  side = pick(edit rng, Side.all)
-  marks = @spliced_marks(edit rng, scale, position, position, count)
-  tokens = List.filled(marks[position + count] - marks[position], ())
-  @text.insert_tokens(marks[position], tokens, side)
-  @marks = marks
-  model.insert_tokens(position, count, side, @size())
-}
+// The sequence that some random edits leave, and the kinds of refusal that they met.
+pub data Run { text: Sequence<()>, refusals: Set<Text> }
 
-fn Recording.replace_at_random(edit self, edit rng: Rng, scale: Int, edit model: Model) {
-  start = rng.below(@size())
-  end = start + 1 + rng.below(min(@size() - start, pick(edit rng, [3, 8, @size()])))
-  (count, remove_emptied) = (rng.below(5), rng.below(2) == 0)
-  marks = @spliced_marks(edit rng, scale, start, end, count)
-  tokens = List.filled(marks[start + count] - marks[start], ())
-  var expected = copy model
-  lost = expected.replace_tokens(start, end, count)
-
-  returned = (if count == 0 {
-    @text.delete_tokens(@marks[start], @marks[end], remove_emptied)
-  } else {
-    @text.replace_tokens(@marks[start], @marks[end], tokens, remove_emptied)
-  }) catch refusal {
-    expect not remove_emptied
-    expect refusal is :blocked(:collapse, named) and lost.first() == @in_model(named)
-    return
-  }
-
-  expect remove_emptied or lost.is_empty()
-  expect @all_in_model(returned) == lost
-  @marks = marks
-  model = expected
-}
-
-// Inserts, replaces or deletes some tokens, and holds the outcome to the model.
-fn Recording.edit_tokens(edit self, edit rng: Rng, scale: Int, edit used_ids: Set<SpanId>) {
-  var expected = @snapshot()
-  used_ids.extend(expected.spans.map(it => it.id))
-  if @size() == 0 or rng.below(2) == 0 {
-    @insert_at_random(edit rng, scale, edit expected)
-  } else {
-    @replace_at_random(edit rng, scale, edit expected)
-  }
-
-  after = @snapshot()
-  expect @text.tokens.size == @marks[@size()]
-  expect after.rules == expected.rules and after.obeys_rules()
-  expect comparable(after.spans, used_ids) == comparable(expected.spans, used_ids)
-  expect used_ids.all(id => @get(id) == after.spans.first_where(it => it.id == id))
-}
-
-// Returns the recording, and adds to `seen` the kinds of refusal that it met.
-fn run(seed: Int, scale: Int, edit seen: Set<Text>) -> Recording {
-  var rng = random.new(u64(seed)), used_ids = Set<SpanId>()
-  var recording = Recording.new(edit rng, scale)
-  for _ in 0..125 {
-    // The other edits need at least one token.
-    while rng.below(5) == 0 or recording.size() == 0 {
-      recording.edit_tokens(edit rng, scale, edit used_ids)
+pub fn run(seed: Int, scale: Int) -> Run {
+  var rng = random.new(u64(seed)), used_ids = Set<SpanId>(), refusals = Set<Text>()
+  var recording = Recording.new(edit rng, scale), model = recording.snapshot()
+  for _ in 0..160 {
+    used_ids.extend(model.spans.map(it => it.id))
+    step = recording.random_edit(edit rng, model)
+    if recording.try_edit(model, step, used_ids) is :refused(refusal) {
+      refusals.add(kind_of(refusal, step))
     }
 
-    before = recording.snapshot()
-    used_ids.extend(before.spans.map(it => it.id))
-    step = random_edit(edit rng, before, recording.size())
-    var expected = copy before, refusal: Refusal? = none
-    predict(edit expected, step, recording.size())
-    returned = recording.perform(step) catch e {
-      refusal = e
-      none
-    }
-
-    recording.check_ids(step, returned, used_ids)
-    after = recording.snapshot()
-    expect (refusal is none) == expected.obeys_rules()
-    match refusal {
-      none => expect comparable(after.spans, used_ids) == comparable(expected.spans, used_ids)
-      some(:blocked(obstacle, named)) => {
-        span = recording.in_model(named)
-        expect after == before and before.spans.has(span)
-        expect expected.is_to_blame(span.id, obstacle)
-        expect expected.comes_first(span, obstacle)
-
-        // The span in the way isn't one that the edit itself changes, unless it would collapse, or
-        // a move of an edge would leave it with a gap.
-        is_edge_gap = obstacle == :gap and step is :move_edge(_, _, _)
-        expect obstacle == :collapse or is_edge_gap or expected.spans.has(span)
-        seen.add(obstacle.name)
-        if step is :move_edge(_, _, _) { seen.add("{obstacle.name} of an edge") }
-      }
-      some(other) => {
-        expect after == before
-        expect other is :no_parent(tier)
-          and step is :add(span)
-          and not before.on(tier).any(it => share_a_token(it, span))
-        seen.add("no_parent")
-      }
-    }
-
-    if rng.choice(after.spans) is some(span) {
-      recording.check_queries(after, span, pick(edit rng, after.rules.keys()), rng.below(4))
+    model = recording.snapshot()
+    if rng.choice(model.spans) is some(span) {
+      recording.check_queries(model, span, pick(edit rng, model.rules.keys()), rng.below(4))
     }
   }
 
-  recording
+  Run { text: recording.text, refusals }
 }
 
-test "edits, refusals and queries agree with the model" (seed: u32) {
-  var seen = Set<Text>()
-  _ = run(seed, 0, edit seen)
-}
+test "edits, refusals and queries agree with the model" (seed: u32) { _ = run(seed, 0) }
 
 // A token takes a byte. At the largest scale, a span can last for hours at a token a millisecond.
 type Scale = Int where 1 <= it <= 6
 
 test "they agree on the long spans of a recording too" (seed: u32, scale: Scale) {
-  var seen = Set<Text>()
-  _ = run(seed, scale, edit seen)
+  _ = run(seed, scale)
 }
 
 test "random edits meet every kind of obstacle" {
   var seen = Set<Text>()
-  for seed in 0..300 { _ = run(seed, 0, edit seen) }
+  for seed in 0..300 { seen.add_all(run(seed, 0).refusals) }
   expect seen.keys().sorted() == [
     "child",
     "child of an edge",
     "collapse",
+    "collapse by tokens",
     "collapse of an edge",
     "gap",
     "gap of an edge",
@@ -330,32 +371,28 @@ test "random edits meet every kind of obstacle" {
 }
 
 test "a sequence can be rebuilt from its tiers and spans" (seed: u32) {
-  var seen = Set<Text>()
-  recording = run(seed, each(0, 4), edit seen)
-  var text = Sequence.new(recording.text.tokens)
+  original = run(seed, each(0, 4)).text
+  var text = Sequence.new(original.tokens)
 
   // The tiers can all be declared first, or each just before its spans.
   declares_first = each(true, false)
   if declares_first {
-    for (name, rule) in recording.text.tiers() { text.declare(name, rule) }
+    for (name, rule) in original.tiers() { text.declare(name, rule) }
   }
 
-  for (name, rule) in recording.text.tiers() {
+  for (name, rule) in original.tiers() {
     if not declares_first { text.declare(name, rule) }
-    for span in recording.text.spans(name) { _ = text.add(name, span.start, span.end, span.label) }
+    for span in original.spans(name) { _ = text.add(name, span.start, span.end, span.label) }
   }
 
-  rebuilt = Recording { ..recording, text }
-  expect comparable(rebuilt.snapshot().spans, Set())
-    == comparable(recording.snapshot().spans, Set())
+  expect comparable(all_spans(text), Set()) == comparable(all_spans(original), Set())
 }
 
 // All that README.md says to write out.
 data Saved is Json { tokens: List<Text>, tiers: List<(Text, Rule)>, spans: List<Span> }
 
 test "all that a sequence is rebuilt from can be saved as JSON" (seed: u32, label: Text) {
-  var seen = Set<Text>()
-  var text = run(seed, 0, edit seen).text
+  var text = run(seed, 0).text
   for span in text.spans("t0") { text.relabel(span.id, label) }
   saved = Saved {
     tokens: text.tokens.map(_ => label),
