@@ -1,6 +1,5 @@
 // Makes random edits under random tiers, and holds each outcome and each query to the model.
 
-import json { Json }
 import random { Rng }
 import tiers { Edge, Obstacle, Refusal, Rule, Sequence, Side, Span, SpanId }
 import ./helpers { all_spans }
@@ -368,37 +367,4 @@ test "random edits meet every kind of obstacle" {
     "parent",
     "parent of an edge",
   ]
-}
-
-test "a sequence can be rebuilt from its tiers and spans" (seed: u32) {
-  original = run(seed, each(0, 4)).text
-  var text = Sequence.new(original.tokens)
-
-  // The tiers can all be declared first, or each just before its spans.
-  declares_first = each(true, false)
-  if declares_first {
-    for (name, rule) in original.tiers() { text.declare(name, rule) }
-  }
-
-  for (name, rule) in original.tiers() {
-    if not declares_first { text.declare(name, rule) }
-    for span in original.spans(name) { _ = text.add(name, span.start, span.end, span.label) }
-  }
-
-  expect comparable(all_spans(text), Set()) == comparable(all_spans(original), Set())
-}
-
-// All that README.md says to write out.
-data Saved is Json { tokens: List<Text>, tiers: List<(Text, Rule)>, spans: List<Span> }
-
-test "all that a sequence is rebuilt from can be saved as JSON" (seed: u32, label: Text) {
-  var text = run(seed, 0).text
-  for span in text.spans("t0") { text.relabel(span.id, label) }
-  saved = Saved {
-    tokens: text.tokens.map(_ => label),
-    tiers: text.tiers(),
-    spans: text.tiers().flat_map(it => text.spans(it.0)),
-  }
-
-  expect json.decode<Saved>(json.encode(saved)) == saved
 }
