@@ -5,7 +5,7 @@ test "moving a boundary adjusts every tier that uses it" {
   var text = banana_bread()
   text.move_boundary(6, 5)
   expect brief(text.spans("words")) == "0-5:banana 7-12:bread"
-  expect brief(text.spans("syllables")) == "0-2:ba 2-4:NA 4-5:na 7-12:bread"
+  expect brief(text.spans("syllables")) == "0-2:ba 2-4:NA 4-5:na 7-12:BREAD"
   expect brief(text.spans("notes")) == "2-5:loud"
   expect brief(text.spans("turns")) == "0-12:Ann"
 }
@@ -42,8 +42,8 @@ test "a move that's refused names the span in the way, and moves nothing" {
 
 test "a parent can't move past its child, nor a child past its parent" {
   var text = banana_bread()
-  text.remove_with_children(id_of(text, "words", "bread"))
-  _ = text.split(id_of(text, "turns", "Ann"), 9)
+  text.remove_with_children(id_of(text, "bread"))
+  _ = text.split(id_of(text, "Ann"), 9)
   expect text.move_boundary(9, 5) fails :blocked(:child, Span { label: "banana", .. })
   expect text.move_boundary(6, 10) fails :blocked(:parent, Span { tier: "turns", end: 9, .. })
 }

@@ -63,7 +63,7 @@ test "blank spans go with their parent, but labeled ones have to be asked for" {
   expect brief(text.spans("phones")) == "0-6:"
 
   _ = text.add("phones", 0, 1, "b")
-  word = id_of(text, "words", "banana")
+  word = id_of(text, "banana")
   expect text.remove(word) fails :blocked(:child, Span { label: "b", .. })
   text.remove_with_children(word)
   expect text.spans("syllables").is_empty() and text.spans("phones").is_empty()
@@ -110,13 +110,13 @@ fn clapping(clap_start: Int, clap_end: Int) -> Sequence<Char> {
 
 test "a labeled child doesn't block a removal if it has another parent" {
   var text = clapping(3, 5)
-  text.remove(id_of(text, "turns", "Ann"))
+  text.remove(id_of(text, "Ann"))
   expect brief(all_spans(text)) == "3-8:Bo 3-5:clap 5-8:"
 }
 
 test "the blank spans that a removal leaves to another parent aren't merged" {
   var text = clapping(0, 3)
-  ann = id_of(text, "turns", "Ann")
+  ann = id_of(text, "Ann")
   expect text.remove(ann) fails :blocked(:child, Span { label: "clap", .. })
   expect all_spans(text) == all_spans(clapping(0, 3))
 

@@ -20,10 +20,6 @@ fn greeting() -> Sequence<Char> {
   text
 }
 
-fn labeled(text: Sequence<Char>, label: Str) -> Span {
-  all_spans(text).first_where(it => it.label == label) else panic("no span is labeled {label}")
-}
-
 // Writes the spans that have moved, once it has checked that nothing else about any has changed.
 fn moved_since(before: Sequence<Char>, after: Sequence<Char>) -> Text {
   expect all_spans(after).size == all_spans(before).size
@@ -37,14 +33,14 @@ fn moved_since(before: Sequence<Char>, after: Sequence<Char>) -> Text {
 // Moves an edge of the span that has this label, and writes the spans that moved.
 fn move(edit text: Sequence<Char>, label: Str, edge: Edge, position: Int) -> Text {
   before = copy text
-  text.move_edge(labeled(text, label).id, edge, position)
+  text.move_edge(id_of(text, label), edge, position)
   moved_since(before, text)
 }
 
 // Tries a move that has to be blocked and change nothing, and returns why, and by which label.
 fn blocker(before: Sequence<Char>, label: Str, edge: Edge, position: Int) -> (Obstacle, Text) {
   var text = copy before
-  text.move_edge(labeled(text, label).id, edge, position) catch refusal {
+  text.move_edge(id_of(text, label), edge, position) catch refusal {
     :blocked(obstacle, span) = refusal else panic("{refusal}")
     expect all_spans(text) == all_spans(before) and before.get(span.id) == span
     return (obstacle, span.label)
@@ -105,7 +101,7 @@ test "an edge may stay where it is" {
 
 test "an unknown span is refused before a bad position is" {
   var text = greeting()
-  (morning, door) = (id_of(text, "words", "morning"), id_of(text, "noises", "door"))
+  (morning, door) = (id_of(text, "morning"), id_of(text, "door"))
   expect text.move_edge(morning, :end, 21) fails :bad_position(21)
   expect text.move_edge(morning, :end, -1) fails :bad_position(-1)
   expect all_spans(text) == all_spans(greeting())
@@ -163,7 +159,7 @@ test "of several spans in the way, an edge names the one that a boundary would" 
   (label, edge, origin) = each(("Ann", Edge.start, 0), ("Bo", Edge.end, 18))
   position = each(0..=20)
   var other = copy text
-  by_edge = message_of(() => text.move_edge(labeled(text, label).id, edge, position))
+  by_edge = message_of(() => text.move_edge(id_of(text, label), edge, position))
   expect by_edge == message_of(() => other.move_boundary(origin, position))
   expect all_spans(text) == all_spans(other)
 }
@@ -220,7 +216,7 @@ test "a dividing child that stays can leave a gap in the span that moves, or sti
   var text = interruption()
   text.declare("beats", :divides("turns"))
   expect brief(text.spans("beats")) == "0-6: 6-10:"
-  (ann, beat) = (labeled(text, "Ann"), text.spans("beats")[1])
+  (ann, beat) = (text.spans("turns")[0], text.spans("beats")[1])
   expect text.move_edge(ann.id, :end, 12) fails :blocked(:gap, named) and named == ann
   expect text.move_edge(ann.id, :end, 8) fails :blocked(:child, named) and named == beat
   expect move(edit text, "Ann", :end, 6) == "0-6:Ann"

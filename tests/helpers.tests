@@ -6,25 +6,34 @@ pub fn letters(text: Str) -> Sequence<Char> { Sequence.new(text.char_list()) }
 // Writes spans as in "0-2:ba 2-6:nana".
 pub fn brief(spans: [Span]) -> Text { spans.map(it => "{it.start}-{it.end}:{it.label}").join(" ") }
 
-// Returns the id of the first span on a tier that has this label.
-pub fn id_of(text: Sequence<Char>, tier: Str, label: Str) -> SpanId {
-  text.spans(tier).first_where(it => it.label == label)?.id else panic("no span is labeled {label}")
+// Returns the id of the one span that has this label, on any tier.
+pub fn id_of(text: Sequence<Char>, label: Str) -> SpanId {
+  [span] = all_spans(text).filter(it => it.label == label) else panic("{label} isn't one span")
+  span.id
 }
 
-// Returns "banana bread", marked as one turn with its words and their syllables, and one note.
-pub fn banana_bread() -> Sequence<Char> {
+// Returns "banana bread" as one turn and two words, of which only the first has its syllables
+// marked.
+pub fn partly_marked() -> Sequence<Char> {
   var text = letters("banana bread")
   text.declare("turns", :disjoint)
   text.declare("words", :within("turns"))
   text.declare("syllables", :divides("words"))
-  text.declare("notes", :overlapping)
   _ = text.add("turns", 0, 12, "Ann")
   _ = text.add("words", 0, 6, "banana")
   _ = text.add("words", 7, 12, "bread")
-  for (start, end, label) in [(0, 2, "ba"), (2, 4, "NA"), (4, 6, "na"), (7, 12, "bread")] {
+  for (start, end, label) in [(0, 2, "ba"), (2, 4, "NA"), (4, 6, "na")] {
     _ = text.add("syllables", start, end, label)
   }
 
+  text
+}
+
+// Returns the same with its last syllable marked too, and one note.
+pub fn banana_bread() -> Sequence<Char> {
+  var text = partly_marked()
+  _ = text.add("syllables", 7, 12, "BREAD")
+  text.declare("notes", :overlapping)
   _ = text.add("notes", 2, 6, "loud")
   text
 }

@@ -3,12 +3,12 @@ import ./helpers { all_spans, banana_bread, id_of, letters, message_of }
 
 test "each obstacle's message names the span, and says why it's in the way" {
   var text = banana_bread()
-  (ba, na) = (id_of(text, "syllables", "ba"), id_of(text, "syllables", "na"))
+  (ba, na) = (id_of(text, "ba"), id_of(text, "na"))
   expect message_of(() => text.move_boundary(6, 8))
     == `words "bread" at 7..12 is in the way: it would be overlapped`
-  expect message_of(() => text.join(na, id_of(text, "syllables", "bread"), "x"))
+  expect message_of(() => text.join(na, id_of(text, "BREAD"), "x"))
     == `words "banana" at 0..6 is in the way: a child would stick out of it`
-  expect message_of(() => text.remove(id_of(text, "words", "banana")))
+  expect message_of(() => text.remove(id_of(text, "banana")))
     == `syllables "ba" at 0..2 is in the way: it would stick out of a parent, or have none`
   expect message_of(() => text.remove(ba))
     == `words "banana" at 0..6 is in the way: a tier that divides it would leave a gap`
@@ -20,7 +20,7 @@ test "each obstacle's message names the span, and says why it's in the way" {
 
 test "each bad argument's message says which it was" {
   var text = banana_bread()
-  (word, note) = (id_of(text, "words", "bread"), id_of(text, "notes", "loud"))
+  (word, note) = (id_of(text, "bread"), id_of(text, "loud"))
   expect message_of(() => { _ = text.add("notes", 5, 3, "x") })
     == "5..3 isn't a range of one or more of the tokens"
   expect message_of(() => text.move_boundary(12, 13)) == "13 is outside the sequence"
@@ -42,7 +42,7 @@ test "a call returns or is refused, whatever numbers it's given" {
   var text = banana_bread()
   (a, b) = (each(numbers), each(numbers))
   tier = each("words", "syllables", "notes")
-  word = id_of(text, "words", "banana")
+  word = id_of(text, "banana")
   match each(0..12) {
     0 => { _ = text.add(tier, a, b, "") }
     1 => text.remove(SpanId(a))

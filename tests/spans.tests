@@ -62,10 +62,3 @@ test "a tier is declared once, before it's used" {
   expect text.spans("turns") fails :unknown_tier("turns")
   expect text.tiers() == [("words", :disjoint), ("notes", :overlapping)]
 }
-
-test "a refusal's message names the span in the way" {
-  var text = sample(), message = ""
-  _ = text.add("words", 0, 6, "banana")
-  _ = text.add("words", 5, 8, "x") catch refusal { message = "{refusal}" }
-  expect message == `words "banana" at 0..6 is in the way: it would be overlapped`
-}

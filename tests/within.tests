@@ -33,19 +33,16 @@ test "children overlap only if their rule says that they may" {
 
 test "a child is in the way of its parent's removal" {
   var text = sample()
-  expect text.remove(id_of(text, "turns", "Ann")) fails :blocked(:child, Span {
-    label: "hello",
-    ..,
-  })
+  expect text.remove(id_of(text, "Ann")) fails :blocked(:child, Span { label: "hello", .. })
 
-  text.remove(id_of(text, "turns", "Bo"))
+  text.remove(id_of(text, "Bo"))
   expect brief(text.spans("turns")) == "0-8:Ann"
 }
 
 test "a span can be removed with everything under it" {
   var text = sample()
   _ = text.add("words", 9, 11, "hi")
-  text.remove_with_children(id_of(text, "turns", "Ann"))
+  text.remove_with_children(id_of(text, "Ann"))
   expect brief(text.spans("words")) == "9-11:hi" and text.spans("stress").is_empty()
 }
 
@@ -53,7 +50,7 @@ test "a child stays as long as one of its overlapping parents does" {
   var text = sample(:overlapping)
   _ = text.add("words", 0, 2, "oh")
   cy = text.add("turns", 1, 10, "Cy")
-  text.remove_with_children(id_of(text, "turns", "Ann"))
+  text.remove_with_children(id_of(text, "Ann"))
   expect brief(text.spans("words")) == "3-8:hello" and brief(text.spans("stress")) == "6-8:strong"
   expect text.remove(cy) fails :blocked(:child, Span { label: "hello", .. })
 }
@@ -68,7 +65,7 @@ test "a child needs one parent that holds all of it, and not two that cover it b
   var text = sample(:overlapping)
   _ = text.add("turns", 0, each(5, 6), "Cy")
   _ = text.add("turns", 5, 8, "Di")
-  ann = id_of(text, "turns", "Ann")
+  ann = id_of(text, "Ann")
   expect text.remove(ann) fails :blocked(:child, Span { label: "hello", .. })
   text.remove_with_children(ann)
   expect text.spans("words").is_empty()
