@@ -115,7 +115,7 @@ lost words "banana" at 0..6
 
 A token edit takes time for the tokens and spans at and after it, or just for those at it if it
 replaces by as many tokens. With 100,000 words of three syllables each, that's about a microsecond
-at the end, and 0.2 s at the very start (test/speed.stet). Of the spans that end before it, it only
+at the end, and 0.2 s at the very start (test/token_and_edge_limits.stet). Of the spans that end before it, it only
 steps over those that start within 16 times their own length of it. Those are few unless a tier
 overlaps itself heavily there, and 100,000 of them add half a millisecond.
 
@@ -138,7 +138,7 @@ go in a JSON record of yours, where a span is written as
 
 ## Time
 With a few tiers, and a million words and their syllables, an edit or a query of a few short spans
-takes up to about 10 microseconds (test/scale.stet). Besides token edits, these take longer:
+takes up to about 10 microseconds (test/print_times.stet). Besides token edits, these take longer:
 - A call takes time for each span that it returns, changes, or would change if it weren't refused.
   Removing 80,000 words with their syllables, or giving each a blank syllable by `declare`, takes
   0.1 to 0.2 s. Declaring a dividing tier also looks at every other span.
@@ -147,7 +147,7 @@ takes up to about 10 microseconds (test/scale.stet). Besides token edits, these 
   takes up to about 30 ms for each tier of that size.
 - Where many spans of one tier overlap, a call at or near that place looks at them all, a few times
   for each child tier. Moving a boundary that 4,000 of them share takes about 5 ms, however far it
-  goes, and twice as many take about twice as long (test/overlap.stet).
+  goes, and twice as many take about twice as long (test/overlap_limits.stet).
 - Only a call that makes blank spans looks at those overlapping spans again for each that it makes.
   Declaring a tier that divides 5,000 windows, each over 1,000 tokens, takes 0.1 to 0.2 s.
 
@@ -210,6 +210,6 @@ the rest:
 - the text of a refusal
 - that a sequence can be saved and rebuilt, and the names of a span's fields in JSON
 
-test/speed.stet fails if token edits get too slow, or if moving an edge gets much slower than moving
-a boundary. test/overlap.stet fails if an edit to the spans gets too slow where thousands of them
-overlap. test/scale.stet prints how long the other calls take, but nothing fails if they get slower.
+test/token_and_edge_limits.stet fails if token edits get too slow, or if moving an edge gets much slower than moving
+a boundary. test/overlap_limits.stet fails if an edit to the spans gets too slow where thousands of them
+overlap. test/print_times.stet prints how long the other calls take, but nothing fails if they get slower.

@@ -1,6 +1,7 @@
 // Times calls on tiers that overlap heavily, and panics if they're slower than README.md allows.
 
 import tiers { Refusal, Rule, Sequence, Span }
+import ./timing { best_of_five, expect_within, time_of }
 
 // A scene has a heap of this many long phrases in one topic, and as many short words.
 const count = 4000
@@ -41,17 +42,6 @@ type Call =
   | remove_phrase_with_children
   | remove_topics
   | remove_topics_with_children
-
-fn time_of<E>(work: fn() fails E) -> Duration fails E {
-  started = Clock.monotonic()
-  work()
-  Clock.monotonic() - started
-}
-
-fn expect_within(what: Str, elapsed: Duration, limit: Duration) {
-  Console.print("{what.pad_end(84)} {elapsed}, of {limit}")
-  if elapsed > limit { panic("{what} is too slow") }
-}
 
 fn scene(heap: Heap, rule: Rule, extra: Extra) -> Sequence<()> {
   var text = Sequence.new(List.filled(size, ()))
@@ -109,16 +99,12 @@ fn perform(edit text: Sequence<()>, call: Call, topic: Span, long: [Span]) fails
   }
 }
 
-// Returns the time of the quickest of five runs, each on its own copy, since a busy machine can
-// hold up any one of them.
-fn best_time<E>(text: Sequence<()>, work: fn(edit Sequence<()>) fails E) -> Duration fails E {
-  var best = 1h
-  for _ in 0..5 {
+// Gives each run its own copy, and leaves the copying out of the time.
+fn best_on_copies<E>(text: Sequence<()>, work: fn(edit Sequence<()>) fails E) -> Duration fails E {
+  best_of_five(() => {
     var fresh = copy text
-    best = min(best, time_of(() => work(edit fresh)))
-  }
-
-  best
+    time_of(() => work(edit fresh))
+  })
 }
 
 // A call may look at each span a few times, and may change it. To look at the long phrases or at
@@ -126,10 +112,13 @@ fn best_time<E>(text: Sequence<()>, work: fn(edit Sequence<()>) fails E) -> Dura
 fn try_every_call(heap: Heap, rule: Rule, extra: Extra) {
   text = scene(heap, rule, extra)
   (topic, long) = (text.spans("topics")[1], text.spans("phrases").filter(it => it.label == "long"))
-  listing = best_time(text, edited => for (name, _) in edited.tiers() { _ = edited.spans(name) })
+  listing =
+    best_on_copies(text, edited => for (name, _) in edited.tiers() { _ = edited.spans(name) })
   for call in Call.all {
-    elapsed =
-      best_time(text, edited => perform(edit edited, call, topic, long) catch :blocked(_, _) {})
+    elapsed = best_on_copies(
+      text,
+      edited => perform(edit edited, call, topic, long) catch :blocked(_, _) {},
+    )
     expect_within("{heap}, {rule}, {extra}: {call}", elapsed, listing * 100)
   }
 }
@@ -176,7 +165,7 @@ fn remove_one_of_many_topics() {
   first = text.add("topics", 0, 80_000, "topic")
   for start in 0..80_000 { _ = text.add("words", start, start + 1, "word") }
   for _ in 1..1000 { _ = text.add("topics", 0, 80_000, "topic") }
-  elapsed = best_time(text, edited => edited.remove_with_children(first))
+  elapsed = best_on_copies(text, edited => edited.remove_with_children(first))
   expect_within("removing one of 1,000 topics over 80,000 words", elapsed, 30ms)
 
   text.remove_with_children(first)

@@ -1,7 +1,8 @@
 // Times the token edits and the moves of an edge on a long transcript, and panics if they're slower
-// than NOTES.md allows. The first argument is the number of words.
+// than README.md allows. The first argument is the number of words.
 
 import tiers { Edge, Sequence, Span }
+import ./timing { best_time, expect_within, word_count }
 
 const word_size = 8
 
@@ -18,19 +19,6 @@ fn transcript(words: Int) -> Sequence<Char> {
   }
 
   text
-}
-
-// Returns the time of the quickest of five runs, since a busy machine can hold up any one of them.
-fn timed<E>(what: Str, work: fn() fails E) -> Duration fails E {
-  var best = 1h
-  for _ in 0..5 {
-    started = Clock.monotonic()
-    work()
-    best = min(best, Clock.monotonic() - started)
-  }
-
-  Console.print("{what.pad_end(56)} {best}")
-  best
 }
 
 // Each of these edits changes the turn, which is over all of the words.
@@ -50,44 +38,39 @@ fn edit_the_end(edit text: Sequence<Char>) {
 // Moves an edge there and back, and then does the same to its boundary, which no other span uses.
 fn race_boundary(edit text: Sequence<Char>, span: Span, edge: Edge, target: Int) {
   origin = if edge == :start { span.start } else { span.end }
-  by_edge = timed(
-    "2,000 moves of the {edge.name} of a {span.label}",
+  by_edge = best_time(
     () => for _ in 0..1000 {
       text.move_edge(span.id, edge, target)
       text.move_edge(span.id, edge, origin)
-    },
+    }
   )
 
-  by_boundary = timed(
-    "2,000 moves of its boundary",
+  by_boundary = best_time(
     () => for _ in 0..1000 {
       text.move_boundary(origin, target)
       text.move_boundary(target, origin)
-    },
+    }
   )
 
-  if by_edge > by_boundary * 4 {
-    panic("moving an edge is much slower than moving a boundary")
-  }
+  expect_within("2,000 moves of the {edge.name} of a {span.label}", by_edge, by_boundary * 4)
 }
 
 fn main() {
-  words = if Env.args() is [arg] { arg.to_int() else panic("not a number") } else { 100_000 }
+  words = word_count()
   var short = transcript(100), long = transcript(words)
 
   // The long one's index is deeper. But to look at each span would take a thousand times as long.
-  on_short = timed("5,000 edits at the end of 100 words", () => edit_the_end(edit short))
-  on_long = timed("5,000 edits at the end of {words} words", () => edit_the_end(edit long))
-  if on_long > on_short * 10 {
-    panic("an edit slows down with the spans that end before it")
-  }
+  on_short = best_time(() => edit_the_end(edit short))
+  on_long = best_time(() => edit_the_end(edit long))
+  expect_within("5,000 edits at the end of {words} words", on_long, on_short * 10)
 
-  at_start = [
-    timed("insert at the start", () => long.insert_tokens(0, ['x'], :after)),
-    timed("replace at the start", () => { long.replace_tokens(0, 1, ['y', 'z']) }),
-    timed("delete at the start", () => { long.delete_tokens(0, 2) }),
-  ]
-  if at_start.any(it => it > 10us * words) { panic("an edit takes a second for 100,000 words") }
+  // The limit is a second for 100,000 words.
+  inserting = best_time(() => long.insert_tokens(0, ['x'], :after))
+  replacing = best_time(() => { long.replace_tokens(0, 1, ['y', 'z']) })
+  deleting = best_time(() => { long.delete_tokens(0, 2) })
+  expect_within("inserting at the start", inserting, 10us * words)
+  expect_within("replacing at the start", replacing, 10us * words)
+  expect_within("deleting at the start", deleting, 10us * words)
 
   // The turn's start takes a word and a syllable along, and all of the others are under it too.
   (turn, word) = (long.spans("turns")[0], long.spans("words")[words / 2])

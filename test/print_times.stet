@@ -1,15 +1,14 @@
 // Annotates a long text, and prints how long each kind of edit and query takes. The first argument
-// is the number of words. It panics if a count is wrong.
+// is the number of words. It panics if a count is wrong, but sets no limit on a time.
 
 import tiers { Sequence, SpanId }
+import ./timing { time_of, word_count }
 
 const word_size = 8
 const turn_size = 20 * word_size
 
-fn timed<E>(what: Str, calls: Int, work: fn() fails E) fails E {
-  started = Clock.monotonic()
-  work()
-  elapsed = Clock.monotonic() - started
+fn print_time<E>(what: Str, calls: Int, work: fn() fails E) fails E {
+  elapsed = time_of(work)
   Console.print("{what.pad_end(44)} {elapsed.ms()} ms, {elapsed.micros() * 1000 / calls} ns each")
 }
 
@@ -18,7 +17,7 @@ fn expect_count(actual: Int, expected: Int) {
 }
 
 fn main() {
-  count = if Env.args() is [arg] { arg.to_int() else panic("not a number") } else { 100_000 }
+  count = word_count()
   size = count * word_size
   var text = Sequence.new(List.filled(size, ())), words = List<SpanId>()
   text.declare("turns", :disjoint)
@@ -28,7 +27,7 @@ fn main() {
   _ = text.add("notes", 0, size, "a long note among short ones")
 
   // A stride that's prime to the count visits each word once, in a scattered order.
-  timed(
+  print_time(
     "add words out of order",
     count,
     () => for i in 0..count {
@@ -37,7 +36,7 @@ fn main() {
     },
   )
 
-  timed(
+  print_time(
     "add notes that overlap",
     count,
     () => for i in 1..count {
@@ -45,8 +44,8 @@ fn main() {
     },
   )
 
-  timed("declare a dividing tier", 1, () => text.declare("syllables", :divides("words")))
-  timed(
+  print_time("declare a dividing tier", 1, () => text.declare("syllables", :divides("words")))
+  print_time(
     "add syllables",
     count,
     () => for i in 0..count {
@@ -56,18 +55,18 @@ fn main() {
 
   // Each of these splits a turn that has most of the words under it.
   turns = size.ceil_div(turn_size)
-  timed("split one turn into many", turns, () => {
+  print_time("split one turn into many", turns, () => {
     var rest = first_turn
     for position in turn_size..size by turn_size { rest = text.split(rest, position) }
   })
 
-  timed(
+  print_time(
     "move each word's end",
     count,
     () => for i in 0..count { text.move_boundary(i * word_size + 6, i * word_size + 7) },
   )
 
-  timed(
+  print_time(
     "query across tiers",
     4 * count,
     () => for word in words {
@@ -78,13 +77,13 @@ fn main() {
     },
   )
 
-  timed(
+  print_time(
     "join the turns again",
     turns,
     () => for turn in text.following("turns", first_turn) { text.join(first_turn, turn.id, "all") },
   )
 
-  timed("list the syllables", 1, () => expect_count(text.spans("syllables").size, 2 * count))
-  timed("remove the turn with its children", 1, () => text.remove_with_children(first_turn))
+  print_time("list the syllables", 1, () => expect_count(text.spans("syllables").size, 2 * count))
+  print_time("remove the turn with its children", 1, () => text.remove_with_children(first_turn))
   expect_count(text.spans("syllables").size, 0)
 }
