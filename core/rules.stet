@@ -352,9 +352,7 @@ fn find_gap_in(
   claim if result is not none { not covers(it => change.has(before, it), tier, parent_tier) }
   claim if result is some(found) { found.is_gap(tier, parent_tier, before, change) }
 
-  for at, stretch in stretches {
-    invariant every it in stretches[..at] { has_no_gap(tier, parent_tier, before, change, it) }
-
+  for stretch in stretches {
     for gap in change.gaps(before, tier, stretch.start, stretch.end) {
       if change.overlapping(before, parent_tier, gap.start, gap.end).first() is some(parent) {
         return :gap(parent, max(gap.start, parent.start))

@@ -49,12 +49,7 @@ pub fn without_repeats(stretches: [Stretch]) -> List<Stretch> {
 
   // `run` is all that the latest row of overlapping stretches has covered.
   var parts = List<Stretch>(), run = Stretch { start: 0, end: 0 }
-  for at, stretch in stretches {
-    invariant every it in parts { it.has_tokens() }
-    invariant every token: Size {
-      parts.any(it => it.has(token)) == stretches[..at].any(it => it.has(token))
-    }
-
+  for stretch in stretches {
     invariant every token: Size {
       if run.has(token) { parts.any(it => it.has(token)) }
     }

@@ -55,6 +55,7 @@ pub proof fn boundary_move_is_judged(layout: Layout, change: Change, origin: Siz
         boundary_move_opens_no_gap(layout, origin, target, parent, tier, token)
       }
 
+      // So this case can't arise.
       prove false
     } else {
       move_is_blocked(

@@ -45,25 +45,12 @@ pub proof fn children_are_carried(
         and is_only_in(it, going, staying))
   }
 
-  claim every it in carried { is_carried(layout, span, edge, it) } by {
-    prove any parent in going {
-      is_child(layout.tiers, it, parent) and is_carried(layout, span, edge, parent)
-    }
-
-    prove every parent: Extent {
-      if is_child(layout.tiers, it, parent) and shares_edge(layout, span, edge, parent) {
-        going.has(parent) and is_carried(layout, span, edge, parent)
-      }
-    }
-  }
+  claim every it in carried { is_carried(layout, span, edge, it) }
 
   claim every it: Extent {
     if it.tier == tier and it != span and is_carried(layout, span, edge, it) { carried.has(it) }
   } by {
-    prove any parent in going { is_inside(it, parent) }
-    prove every parent in staying { not is_inside(it, parent) } by {
-      prove shares_edge(layout, span, edge, parent) and not is_carried(layout, span, edge, parent)
-    }
+    prove every parent in staying { not is_inside(it, parent) }
   }
 }
 
@@ -75,7 +62,6 @@ pub proof fn edge_move_is_judged(layout: Layout, change: Change, move: EdgeMove)
   }
 
   origin = move.span.position_of(move.edge)
-  prove is_move(layout, change, origin, move.target)
   prove not empties_a_span(layout, move)
   prove every it: Extent { change.has(layout.spans, it) == move.leaves(layout, it) }
   prove every violation: Violation, refusal: Refusal {
